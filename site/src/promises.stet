@@ -1,0 +1,50 @@
+// What's true of every drizzle at every moment, however long it has been running.
+import ./drizzle { Drizzle, Drop, spacing }
+import ./timetable { beat }
+
+// After one loop, each drop's place has been taken by the next one in its slot, which looks the
+// same.
+pub proof fn loops_perfectly(drizzle: Drizzle, drop: Drop, heir: Drop, now: Int, later: Int) {
+  require drizzle.has(drop) and later == now + drizzle.timetable.loop_time()
+  require heir.slot == drop.slot and heir.lap == (drop.lap + 1) % drizzle.timetable.loops
+  claim drizzle.has(heir) and drizzle.age(heir, later) == drizzle.age(drop, now)
+
+  if drop.lap + 1 == drizzle.timetable.loops {
+    prove heir.lap == 0
+    ignores_periods(now - drizzle.entry(drop), 1, drizzle.timetable.circuit_time())
+  } else {
+    prove heir.lap == drop.lap + 1
+    prove later - drizzle.entry(heir) == now - drizzle.entry(drop)
+  }
+}
+
+// A drop never stops, skips or leaves. At the end of the circuit, it's back at the start.
+pub proof fn no_drop_is_lost(drizzle: Drizzle, drop: Drop, now: Int, next: Int) {
+  require drizzle.has(drop) and next == now + 1
+  claim drizzle.age(drop, next) == (drizzle.age(drop, now) + 1) % drizzle.timetable.circuit_time()
+}
+
+// Two drops in one stage are always a second or more apart.
+pub proof fn drops_keep_apart(drizzle: Drizzle, one: Drop, other: Drop, now: Int) {
+  require drizzle.has(one) and drizzle.has(other) and one != other
+  require drizzle.place(one, now).stage == drizzle.place(other, now).stage
+  claim (drizzle.place(one, now).elapsed - drizzle.place(other, now).elapsed).abs() >= spacing
+}
+
+// When a drop reaches a part, it's on a beat, and that part's stroke is just starting.
+pub proof fn parts_meet_their_drops(drizzle: Drizzle, drop: Drop, now: Int) {
+  require drizzle.has(drop) and drizzle.place(drop, now).elapsed == 0
+  claim now % beat == 0
+  claim drizzle.time_since(drizzle.timetable.stages[drizzle.place(drop, now).stage].start, now) == 0
+
+  timetable = drizzle.timetable
+  circuits = (now - drizzle.entry(drop)).floor_div(timetable.circuit_time())
+  loops = circuits * timetable.loops + drop.lap
+  prove now - drizzle.age(drop, now) - drizzle.rhythm[drop.slot] == loops * timetable.loop_time()
+  ignores_periods(0, loops, timetable.loop_time())
+}
+
+proof fn ignores_periods(time: Int, count: Int, period: Int) {
+  require period > 0
+  claim (time + count * period).floor_mod(period) == time.floor_mod(period)
+}
