@@ -1,0 +1,53 @@
+import ./geometry { Vector }
+
+pub type Handful = List<Kind> where fewest_parts <= it.size <= most_parts
+
+// Everywhere that a drop can be on a route, whether its chute is straight, dipped or looped.
+fn points_on(route: Route) -> List<Vector> {
+  var points = List.filled_by(30, i => route.flight.at(route.flight.duration * i / 30))
+  for extra_time in [0, 333, 999] {
+    track = route.chute().track(extra_time)
+    points.extend(List.filled_by(30, i => track.at(F64(i) / 30.0)))
+  }
+
+  points + List.filled_by(5, i => route.fall().at(i * 70))
+}
+
+fn is_sound(kinds: [Kind], seed: Int) {
+  layout = lay_out(kinds, seed)
+  expect layout.stations[0].kind is none and layout.routes.size == layout.stations.size
+  expect layout.stations[1..].filter_map(station => station.kind) == kinds
+
+  frame = layout.frame
+  var earlier = List<Vector>()
+  for i, route in layout.routes {
+    expect route.flight.from.distance(layout.stations[i].outlet()) < 0.3
+    expect route.inlet == layout.stations[(i + 1) % layout.stations.size].inlet
+
+    points = points_on(route)
+    for point in points {
+      expect frame.left < point.x < frame.left + frame.width
+        and frame.top < point.y < frame.ground()
+      expect earlier.all(other => other.distance(point) > 20.0)
+    }
+
+    earlier.extend(points)
+  }
+}
+
+test "any handful makes a closed circuit that fits its print and never crosses itself" (
+  kinds: Handful,
+  seed: u16,
+) {
+  is_sound(kinds, seed)
+}
+
+test "so do the fewest and the most of each kind" {
+  is_sound(List.filled(each(fewest_parts, most_parts), Kind.all[each(0..Kind.all.size)]), 1)
+}
+
+test "a seed always grows the same layout, and another seed grows another" {
+  kinds: List<Kind> = [:scoop, :seesaw, :wheel]
+  expect lay_out(kinds, 7) == lay_out(kinds, 7)
+  expect lay_out(kinds, 7) != lay_out(kinds, 8)
+}
