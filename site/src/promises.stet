@@ -1,5 +1,6 @@
-// What's true of every drizzle at every moment, however long it has been running.
+// What's true of every machine at every moment, however long it has been running.
 import ./drizzle { Drizzle, Drop, spacing }
+import ./machine { Machine }
 import ./timetable { beat }
 
 // After one loop, each drop's place has been taken by the next one in its slot, which looks the
@@ -29,6 +30,21 @@ pub proof fn drops_keep_apart(drizzle: Drizzle, one: Drop, other: Drop, now: Int
   require drizzle.has(one) and drizzle.has(other) and one != other
   require drizzle.place(one, now).stage == drizzle.place(other, now).stage
   claim (drizzle.place(one, now).elapsed - drizzle.place(other, now).elapsed).abs() >= spacing
+}
+
+pub proof fn no_scoop_holds_two_drops(
+  machine: Machine,
+  station: Size,
+  one: Drop,
+  other: Drop,
+  now: Int,
+) {
+  require machine.drizzle.has(one) and machine.drizzle.has(other)
+  require machine.holder(one, now) == station and machine.holder(other, now) == station
+  require machine.layout.stations[station].kind == :scoop
+  claim one == other
+
+  if one != other { drops_keep_apart(machine.drizzle, one, other, now) }
 }
 
 // When a drop reaches a part, it's on a beat, and that part's stroke is just starting.

@@ -3,8 +3,9 @@
 // The parts are geared together, and can only take a drop on a beat.
 pub const beat = 500
 
-// A drop that's this early needs more chute than there's room for, so it gets a cup.
-pub const shortest_wait = 1000
+// A drop that's this early gets a cup. A loop of chute that long would bring it back round into
+// the drop behind.
+pub const shortest_wait = 800
 pub const longest_wait = 2499
 
 const most_spare_beats = 4
@@ -22,6 +23,14 @@ pub fn Remedy.time(self) -> Int {
     :on_time => 0
     :longer_chute(time) | :waiting_cup(time) => time
   }
+}
+
+pub fn Remedy.chute_time(self) -> Int {
+  if self is :longer_chute(time) { time } else { 0 }
+}
+
+pub fn Remedy.cup_time(self) -> Int {
+  if self is :waiting_cup(time) { time } else { 0 }
 }
 
 fn remedy_for(early: Int) -> Remedy {

@@ -18,7 +18,7 @@ test "the time that's left in the last loop goes to cups and chutes" {
   timetable = Timetable(sample_trips, 5)
   expect timetable.circuit_time() == 15_000
   expect timetable.stages.map(stage => stage.remedy)
-    == [:on_time, :waiting_cup(1650), :longer_chute(999), :waiting_cup(1001)]
+    == [:on_time, :waiting_cup(1650), :waiting_cup(999), :waiting_cup(1001)]
 }
 
 test "four stages can use up all but one beat of the longest loop" {

@@ -1,0 +1,27 @@
+// A waiting cup hangs in the fall above a part. Drops queue in it, and a flap lets each one go at
+// the right time. Heights are measured up from the part's inlet.
+import ./motion { drop_radius, ease, ramp }
+
+const floor_height = 44.0
+
+// How long a drop takes to fall from the cup's floor to the part.
+pub const drip_time = 310
+
+// How high the cup holds a drop that's due at the part in `time_left`. `leads` says how far in
+// front of it the next drops are, since it rests on any that haven't gone yet.
+pub fn height(time_left: Int, leads: [Int]) -> F64 {
+  if time_left < drip_time {
+    return floor_height * (1.0 - ramp(-time_left, -drip_time, 0).powi(2))
+  }
+
+  var total = floor_height
+  for lead in leads {
+    gone_for = lead + drip_time - time_left
+    total += 2.0 * drop_radius * (1.0 - ease(gone_for, 80, 380))
+  }
+
+  total
+}
+
+expect height(0, [1000, 2000]) == 0.0
+expect [500, 1500, 2400].map(time_left => height(time_left, [1000, 2000])) == [44.0, 64.0, 84.0]

@@ -1,0 +1,74 @@
+// A layout and its timing together, which say where each drop is in the picture.
+import ./cup
+import ./drizzle { Crowd, Drizzle, Drop }
+import ./geometry { Vector, xy }
+import ./layout { Layout }
+import ./motion { Track, ramp }
+import ./route { fall_time }
+import ./timetable { LoopSeconds, Stage, Timetable, Trip }
+
+// Each station has a stage of the timetable, and a chute that's as long as that stage asks.
+pub type Machine {
+  pub readonly layout: Layout,
+  pub readonly drizzle: Drizzle,
+  pub readonly chutes: List<Track>,
+}
+  // The timing never changes a part's delay.
+  claim @drizzle.timetable.stages.size == @layout.stations.size
+  claim every i in 0..@layout.stations.size {
+    @drizzle.timetable.stages[i].trip.delay == @layout.stations[i].mechanism.delay
+  }
+
+pub fn Machine.new(take layout: Layout, loop_seconds: LoopSeconds, crowd: Crowd) -> Machine {
+  trips = List.filled_by(layout.stations.size, i => {
+    Trip { delay: layout.stations[i].mechanism.delay, travel: layout.routes[i].direct_time() }
+  })
+
+  timed = Timetable(trips, loop_seconds)
+  chutes = List.filled_by(trips.size, i => {
+    layout.routes[i].chute().track(timed.stages[i].remedy.chute_time())
+  })
+
+  Machine { layout, drizzle: Drizzle(timed, crowd), chutes }
+}
+
+pub fn Machine.stages(self) -> [Stage] { @drizzle.timetable.stages }
+pub fn Machine.loop_time(self) -> Int { @drizzle.timetable.loop_time() }
+
+// The number of the station that's holding a drop, or none if the drop is between two.
+pub fn Machine.holder(self, drop: Drop, now: Int) -> Size? {
+  require @drizzle.has(drop)
+
+  place = @drizzle.place(drop, now)
+  if place.elapsed < @stages()[place.stage].trip.delay { place.stage } else { none }
+}
+
+pub fn Machine.position(self, drop: Drop, now: Int) -> Vector {
+  place = @drizzle.place(drop, now)
+  if @holder(drop, now) is some(station) { return @layout.stations[station].carry(place.elapsed) }
+
+  stage = @stages()[place.stage]
+  route = @layout.routes[place.stage]
+  lands = stage.trip.delay + route.flight.duration
+  if place.elapsed < lands { return route.flight.at(place.elapsed - stage.trip.delay) }
+
+  arrives = stage.end - stage.start
+  falls = arrives - stage.remedy.cup_time() - fall_time
+  if place.elapsed < falls {
+    // It gathers speed as it rolls.
+    share = ramp(place.elapsed, lands, falls)
+    return @chutes[place.stage].at(share * (0.6 + 0.4 * share))
+  }
+
+  falling = route.fall().at(place.elapsed - falls)
+  if stage.remedy is not :waiting_cup(_) { return falling }
+  resting = route.inlet.y - cup.height(arrives - place.elapsed, @leads(drop, now))
+  xy(falling.x, min(falling.y, resting))
+}
+
+// How far in front of a drop the next two are. No wait is long enough for a third to matter.
+fn Machine.leads(self, drop: Drop, now: Int) -> List<Int> {
+  age = @drizzle.age(drop, now)
+  first = 1 + @drizzle.time_since(age + 1, now)
+  [first, first + 1 + @drizzle.time_since(age + first + 1, now)]
+}
