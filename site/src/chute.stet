@@ -1,7 +1,9 @@
 // A chute runs from where a drop lands to a spout above the next part. It can be made longer
 // without moving either end, so that retiming a machine never disturbs its layout.
 import math { pi, tau }
+import ./figure { Shape, rod, solid, through }
 import ./geometry { Disc, Vector, arc, polar, xy }
+import ./inks { Ink }
 import ./motion { Track }
 
 // A drop's average speed, in units for each millisecond.
@@ -13,6 +15,9 @@ pub const bend_radius = 14.0
 // Less extra length than this would make too tight a loop, so it's put into dips.
 const shortest_loop = 50.0
 
+// From the middle of a drop to the middle of the rail that it rolls on.
+const rail_gap = 15.0
+
 pub data Chute { head: Vector, spout: Vector }
 
 // This is 1 for a chute that runs to the right, and -1 for one that runs to the left.
@@ -20,9 +25,9 @@ pub fn Chute.heading(self) -> F64 {
   if @spout.x < @head.x { -1.0 } else { 1.0 }
 }
 
-fn Chute.foot(self) -> Vector { @spout - xy(@heading(), 1) * bend_radius }
+pub fn Chute.foot(self) -> Vector { @spout - xy(@heading(), 1) * bend_radius }
 
-pub fn Chute.bend(self, radius: F64 = bend_radius) -> List<Vector> {
+fn Chute.bend(self, radius: F64 = bend_radius) -> List<Vector> {
   arc(@foot() + xy(0, bend_radius), radius, -90, 90.0 * @heading() - 90.0)
 }
 
@@ -33,7 +38,7 @@ pub fn Chute.direct_time(self) -> Size { (@track(0).length() / speed).to_int_cla
 pub fn Chute.track(self, extra_time: Int) -> Track { Track(@run(extra_time) + @bend()) }
 
 // The part of that path that comes before the bend.
-pub fn Chute.run(self, extra_time: Int) -> List<Vector> {
+fn Chute.run(self, extra_time: Int) -> List<Vector> {
   extra = F64(extra_time) * speed
   if extra_time == 0 { return [@head, @foot()] }
   if extra < shortest_loop { @dips_that_add(extra) } else { @loop_that_adds(extra) }
@@ -81,4 +86,17 @@ pub fn Chute.room(self) -> List<Disc> {
   }
 
   room
+}
+
+// The rail runs beside the drop's path, under it on the straight and outside it in a loop.
+pub fn Chute.shapes(self, extra_time: Int, ink: Ink) -> List<Shape> {
+  path = @run(extra_time)
+  backstop = arc(@head, rail_gap, 90.0 + 100.0 * @heading(), 90.0 + 10.0 * @heading())
+  rail = List.filled_by(path.size, i => {
+    along = path[min(i + 1, path.size - 1)] - path[max(i - 1, 0)]
+    path[i] + polar(rail_gap, along.angle() + 90.0 * @heading())
+  })
+
+  rod(through(backstop + rail), ink)
+    + [solid(through(@bend(radius: 28) + @bend(radius: 1).reversed()) + "Z", ink)]
 }

@@ -14,6 +14,10 @@ pub const print_shape = 1.2
 
 pub data Frame { left: F64, top: F64, width: F64, height: F64 }
 
+pub fn Frame.view_box(self) -> Text {
+  [@left, @top, @width, @height].map(n => n.to_fixed(1)).join(" ")
+}
+
 // The machine stands on this line, and the caption goes below it.
 pub fn Frame.ground(self) -> F64 { @top + @height * 0.91 }
 

@@ -1,4 +1,5 @@
 // The kinds of part that people can pick, and a part that has been put in its place.
+import ./figure { Piece, pair, solid, still }
 import ./geometry { Disc, Vector, xy }
 import ./parts/lift
 import ./parts/mechanism { Mechanism }
@@ -53,4 +54,16 @@ pub fn Station.launch(self) -> Vector { xy(@mechanism.launch.x * @facing, @mecha
 
 pub fn Station.room(self) -> List<Disc> {
   @mechanism.room.map(disc => Disc { ..disc, center: @locate(disc.center) })
+}
+
+pub fn Station.pieces(self) -> List<Piece> {
+  shelf = still([solid("M{pair(@mechanism.base)}m-46 0h92v9h-92Z", :brass)])
+  works = match @kind {
+    none => lift.pieces(@inlet.y)
+    some(:scoop) => scoop.pieces()
+    some(:seesaw) => seesaw.pieces()
+    some(:wheel) => wheel.pieces()
+  }
+
+  works + [shelf]
 }

@@ -1,0 +1,52 @@
+// Draws a scene in SVG. Only the transforms change from one frame to the next.
+import ./figure { Figure, Shape }
+import ./inks { Palette }
+import ./machine { Machine }
+import ./player
+import ./scene
+
+pub view Picture(machine: Machine, figures: [Figure], palette: Palette, label: Str) {
+  live frame = machine.layout.frame
+
+  <svg
+    class="picture"
+    viewBox={@frame.view_box()}
+    role="img"
+    aria-label={label}
+    style.background-color={palette.color(:paper)}
+  >
+    for i, figure in figures key i {
+      <Moving machine={machine} figure={figure} palette={palette}/>
+    }
+    <g class="drops">
+      for i, drop in machine.drizzle.drops() key i {
+        <g class="drop" transform={scene.drop_pose(machine, drop, player.now).transform()}>
+          <Shapes shapes={scene.drop_shapes(drop)} palette={palette}/>
+        </g>
+      }
+    </g>
+  </svg>
+}
+
+view Moving(machine: Machine, figure: Figure, palette: Palette) {
+  live cue = scene.cue(machine, figure, player.now)
+
+  <g class="figure" data-name={figure.name} transform={figure.transform()}>
+    for i, piece in figure.pieces key i {
+      <g transform={if piece.motion is some(motion) { motion(@cue).transform() }}>
+        <Shapes shapes={piece.shapes} palette={palette}/>
+      </g>
+    }
+  </g>
+}
+
+view Shapes(shapes: [Shape], palette: Palette) {
+  for i, shape in shapes key i {
+    <path
+      d={shape.path}
+      fill={palette.color(shape.fill)}
+      stroke={palette.color(shape.stroke)}
+      stroke-width={shape.width}
+    />
+  }
+}
