@@ -3,7 +3,8 @@ import ./machine { Machine }
 import ./picture { Picture }
 import ./scene
 
-live built = Machine(lay_out([:scoop, :wheel, :seesaw, :scoop, :wheel, :scoop], 1), 4, :shower)
+live built =
+  Machine(lay_out([:scoop, :wheel, :seesaw, :screw, :umbrella, :wheel, :boot], 1), 4, :shower)
 
 view Page() {
   <main>

@@ -45,6 +45,22 @@ pub fn wedge(radius: F64, from: F64, to: F64) -> Text {
   through([origin] + arc(origin, radius, from, to)) + "Z"
 }
 
+// Every cog's teeth are the same size, so any two mesh when their radii touch.
+pub fn cog_radius(teeth: Int) -> F64 { F64(teeth) * 2.75 }
+
+// A cog with one tooth pointing right.
+pub fn cog(teeth: Int) -> Text {
+  (radius, step) = (cog_radius(teeth), 360.0 / F64(teeth))
+  var outline = List<Vector>()
+  for tooth in 0..teeth {
+    for (offset, height) in [(-0.3, -4.5), (-0.15, 3.5), (0.15, 3.5), (0.3, -4.5)] {
+      outline.push(polar(radius + height, step * (F64(tooth) + offset)))
+    }
+  }
+
+  through(outline) + "Z"
+}
+
 pub data Pose { at: Vector = origin, angle: F64 = 0.0, scale: F64 = 1.0 }
 
 pub fn Pose.transform(self) -> Text {

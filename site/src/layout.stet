@@ -44,11 +44,12 @@ pub fn lay_out(kinds: [Kind], seed: Int) -> Layout {
 
 // On a wide enough plot, a circuit can simply run outward and come back underneath.
 fn first_layout(kinds: [Kind], side: F64, edit rng: random.Rng) -> Layout {
-  var width = 700.0 + 90.0 * F64(kinds.size)
-  loop {
+  for attempt in 0..200 {
+    width = F64(700 + 90 * kinds.size + 20 * attempt)
     if plot.grow(kinds, width, side, edit rng) is some(grown) { return framed(grown) }
-    width += 40.0
   }
+
+  panic("these parts don't fit on any plot")
 }
 
 fn framed(grown: Plot) -> Layout {

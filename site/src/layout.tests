@@ -28,6 +28,9 @@ fn is_sound(kinds: [Kind], seed: Int) {
     for point in points {
       expect frame.left < point.x < frame.left + frame.width
         and frame.top < point.y < frame.ground()
+
+      // A boot or an umbrella sends a drop off from the very point where the last route ended.
+      if point.distance(layout.stations[i].inlet) < 30.0 { continue }
       expect earlier.all(other => other.distance(point) > 20.0)
     }
 

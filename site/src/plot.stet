@@ -16,7 +16,7 @@ pub type Plot {
   side: F64,
   pub readonly stations: List<Station>,
   pub readonly routes: List<Route> = [],
-  // The newest part's own discs come last.
+  // The last discs are the fall into the newest part, and then that part itself.
   pub readonly room: List<Disc> = [],
   steps_left: Int,
 }
@@ -123,7 +123,7 @@ fn Plot.fits(self, route: Route, station: Station) -> Bool {
 
   flight = route.flight_room()
   midair = flight.filter(disc => disc.center.distance(route.flight.to) > 56.0)
-  older = @room[..@room.size - @newest().mechanism.room.size]
+  older = @room[..@room.size - @newest().mechanism.room.size - min(@routes.size, 1)]
   not (any_touch(body, chute)
     or any_touch(midair, solid)
     or any_touch(solid, @room)

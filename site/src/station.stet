@@ -1,16 +1,22 @@
 // The kinds of part that people can pick, and a part that has been put in its place.
 import ./figure { Piece, pair, solid, still }
 import ./geometry { Disc, Vector, xy }
+import ./parts/boot
 import ./parts/lift
 import ./parts/mechanism { Mechanism }
 import ./parts/scoop
+import ./parts/screw
 import ./parts/seesaw
+import ./parts/umbrella
 import ./parts/wheel
 
 pub table Kind | label: Str     | delay: Size {
   scoop        | "Scoop"        | scoop.delay
   seesaw       | "Seesaw"       | seesaw.delay
   wheel        | "Bucket wheel" | wheel.delay
+  screw        | "Screw"        | screw.delay
+  umbrella     | "Umbrella"     | umbrella.delay
+  boot         | "Boot"         | boot.delay
 }
 
 pub fn Kind.mechanism(self) -> Mechanism {
@@ -20,6 +26,9 @@ pub fn Kind.mechanism(self) -> Mechanism {
     :scoop => scoop.mechanism()
     :seesaw => seesaw.mechanism()
     :wheel => wheel.mechanism()
+    :screw => screw.mechanism()
+    :umbrella => umbrella.mechanism()
+    :boot => boot.mechanism()
   }
 }
 
@@ -63,6 +72,9 @@ pub fn Station.pieces(self) -> List<Piece> {
     some(:scoop) => scoop.pieces()
     some(:seesaw) => seesaw.pieces()
     some(:wheel) => wheel.pieces()
+    some(:screw) => screw.pieces()
+    some(:umbrella) => umbrella.pieces()
+    some(:boot) => boot.pieces()
   }
 
   works + [shelf]
