@@ -40,5 +40,32 @@ pub fn any_touch(these: [Disc], those: [Disc]) -> Bool {
   these.any(one => those.any(other => one.touches(other)))
 }
 
+pub data Frame { left: F64, top: F64, width: F64, height: F64 }
+
+// The point at these shares of the frame's width and height.
+pub fn Frame.point(self, across: F64, down: F64) -> Vector {
+  xy(@left + @width * across, @top + @height * down)
+}
+
+pub fn Frame.overlaps(self, other: Frame) -> Bool {
+  other.left - @width < @left < other.left + other.width
+    and other.top - @height < @top < other.top + other.height
+}
+
+pub fn Frame.view_box(self) -> Text {
+  [@left, @top, @width, @height].map(n => n.to_fixed(1)).join(" ")
+}
+
+pub fn bounds(room: [Disc]) -> Frame {
+  var left = F64.max_value(), top = F64.max_value()
+  var right = F64.min_value(), bottom = F64.min_value()
+  for one in room {
+    (left, right) = (min(left, one.center.x - one.radius), max(right, one.center.x + one.radius))
+    (top, bottom) = (min(top, one.center.y - one.radius), max(bottom, one.center.y + one.radius))
+  }
+
+  Frame { left, top, width: right - left, height: bottom - top }
+}
+
 expect xy(3, 0).turned(90).distance(xy(0, 3)) < 0.001
 expect disc(0, 0, 3).touches(disc(3, 4, 2.1)) and not disc(0, 0, 3).touches(disc(3, 4, 2))

@@ -27,7 +27,7 @@ fn is_sound(kinds: [Kind], seed: Int) {
     points = points_on(route)
     for point in points {
       expect frame.left < point.x < frame.left + frame.width
-        and frame.top < point.y < frame.ground()
+        and frame.top < point.y < layout.ground()
 
       // A boot or an umbrella sends a drop off from the very point where the last route ended.
       if point.distance(layout.stations[i].inlet) < 30.0 { continue }

@@ -1,140 +1,99 @@
-// One attempt to grow a circuit on a plot of ground. It starts at the top of the lift, adds one
-// route and one part at a time, and backs up when it has boxed itself in.
+// Grows circuits on a plot of ground. They start at the top of the lift and gain one route and one
+// part at a time. At each step only the most promising few are kept, which is a beam search.
 import random { Rng }
+import ./branch { Branch }
 import ./chute { bend_radius }
-import ./geometry { Disc, Vector, any_touch, xy }
-import ./motion { Flight, gravity, thrown }
+import ./geometry { Disc, xy }
+import ./motion { Flight }
 import ./parts/lift
 import ./route { Route, fall_height }
 import ./station { Kind, Station }
 
-const shortest_chute = 180.0
+const shortest_chute = 175.0
+const branches_kept = 20
+const offshoots_per_branch = 28
 
 // The lift's inlet is at an x of 0, and the plot stretches away from it in the direction `side`.
-pub type Plot {
-  width: F64,
-  side: F64,
-  pub readonly stations: List<Station>,
-  pub readonly routes: List<Route> = [],
-  // The last discs are the fall into the newest part, and then that part itself.
-  pub readonly room: List<Disc> = [],
-  steps_left: Int,
-}
+pub data Plot { width: F64, side: F64 }
 
-data Offshoot { route: Route, station: Station, cost: F64 }
+// A way that a branch might go on, which hasn't been checked yet.
+data Offshoot { branch: Size, route: Route, facing: F64, cost: F64 }
 
-// Returns none if this attempt ran into too many dead ends.
-pub fn grow(kinds: [Kind], width: F64, side: F64, edit rng: Rng) -> Plot? {
+// Returns closed circuits. There are none if every branch has boxed itself in.
+pub fn Plot.grow(self, kinds: [Kind], edit rng: Rng) -> List<Branch> {
   // The lift's height isn't known until the end, but its outlet doesn't depend on that.
-  var plot = Plot {
-    width,
-    side,
-    stations: [Station.lift(xy(0, 300), -side)],
-    steps_left: 3 * kinds.size,
-  }
-
-  if plot.extend(kinds, edit rng) { plot } else { none }
+  var branches: List<Branch> = [Branch(Station.lift(xy(0, 300), -@side))]
+  for kind in kinds { branches = @extend(branches, kind, edit rng) }
+  branches.filter_map(open => @close(open))
 }
 
-fn Plot.extend(edit self, kinds: [Kind], edit rng: Rng) -> Bool {
-  kind = kinds.first() else return @close(edit rng)
-  if @steps_left == 0 { return false }
-  @steps_left -= 1
+fn Plot.extend(self, branches: [Branch], kind: Kind, edit rng: Rng) -> List<Branch> {
+  var offshoots = List<Offshoot>()
+  for i, parent in branches {
+    for _ in 0..offshoots_per_branch { offshoots.push(@propose(i, parent, edit rng)) }
+  }
 
-  var offshoots = List.filled_by(36, _ => @propose(kind, edit rng))
   offshoots.sort_with((one, other) => one.cost < other.cost)
-  var tries_left = 2
+
+  // Keeping one branch for each patch of ground stops them all from going down the same dead end.
+  var kept = List<Branch>(), patches = Set<(Int, Int, Bool)>()
   for offshoot in offshoots {
-    if not @fits(offshoot.route, offshoot.station) { continue }
-    room_before = @room.size
-    @add_route(offshoot.route)
-    @room.extend(offshoot.station.room())
-    @stations.push(offshoot.station)
-    if @extend(kinds[1..], edit rng) { return true }
-
-    _ = @stations.pop()
-    _ = @routes.pop()
-    @room.truncate(room_before)
-    tries_left -= 1
-    if tries_left == 0 { break }
+    landing = Disc { center: offshoot.route.flight.to, radius: 24 }
+    if patches.has(offshoot.patch()) or not @encloses(landing) { continue }
+    station = Station(kind, offshoot.route.inlet, offshoot.facing)
+    if not @has_room_for(station) { continue }
+    kept.push(branches[offshoot.branch].joined(offshoot.route, station) else continue)
+    patches.add(offshoot.patch())
+    if kept.size == branches_kept { break }
   }
 
-  false
+  kept
 }
 
-// Runs a last chute back to the lift, and makes the lift tall enough to meet it.
-fn Plot.close(edit self, edit rng: Rng) -> Bool {
-  for attempt in 0..12 {
-    flight = @throw(attempt * 50)
-    route = route_to(flight, 0, edit rng)
-    if flight.to.x.abs() < shortest_chute or route.inlet.y < 200.0 { continue }
-    station = Station.lift(route.inlet, -@side)
-    if @fits(route, station) {
-      @add_route(route)
-      @stations[0] = station
-      return true
-    }
-  }
-
-  false
+fn Offshoot.patch(self) -> (Int, Int, Bool) {
+  cell = @route.inlet / 150.0
+  (cell.x.to_int_clamped(), cell.y.to_int_clamped(), @facing > 0.0)
 }
 
-fn Plot.newest(self) -> read Station { @stations[@stations.size - 1] }
+// A good offshoot loses little height. A little luck makes each seed's machine different.
+fn Plot.propose(self, index: Size, parent: Branch, edit rng: Rng) -> Offshoot {
+  flight = parent.newest().throw(rng.below(520))
+  span = shortest_chute + rng.float().powi(2) * @width * 0.2
+  route = route_to(flight, flight.to.x + span * either_way(edit rng), 0.08 + 0.06 * rng.float())
+  facing = either_way(edit rng)
 
-// A flight from the newest part, which lands a while after the top of its arc.
-fn Plot.throw(self, extra_time: Int) -> Flight {
-  (from, velocity) = (@newest().outlet(), @newest().launch())
-  rising = (-1000.0 * velocity.y / gravity).to_int_clamped(0, 1000)
-  duration = rising + 260 + extra_time
-  Flight { from, to: thrown(from, velocity, duration), duration }
-}
-
-fn route_to(flight: Flight, x: F64, edit rng: Rng) -> Route {
-  slope = 0.09 + 0.08 * rng.float()
-  descent = (x - flight.to.x).abs() * slope + bend_radius + fall_height
-  Route { flight, inlet: xy(x, flight.to.y + descent) }
-}
-
-// A good offshoot loses little height, and keeps away from the parts that are already there.
-fn Plot.propose(self, kind: Kind, edit rng: Rng) -> Offshoot {
-  flight = @throw(rng.below(450))
-  span = shortest_chute + rng.float() * @width * 0.16
-  route = route_to(flight, flight.to.x + span * either_way(edit rng), edit rng)
-  var elbow_room = 420.0
-  for station in @stations[1..] {
-    elbow_room = min(elbow_room, station.inlet.distance(route.inlet))
-  }
-
-  cost = route.inlet.y - 0.4 * elbow_room + 120.0 * rng.float()
-  Offshoot { route, station: Station(kind, route.inlet, either_way(edit rng)), cost }
+  // A part that faces back will have to throw its drop under its own chute.
+  turning = if facing == route.chute().heading() { 0.0 } else { 30.0 }
+  Offshoot { branch: index, route, facing, cost: route.inlet.y + turning + 60.0 * rng.float() }
 }
 
 pub fn either_way(edit rng: Rng) -> F64 {
   if rng.chance(0.5) { 1.0 } else { -1.0 }
 }
 
-// Pieces are allowed to touch only where one hands a drop to the next.
-fn Plot.fits(self, route: Route, station: Station) -> Bool {
-  (chute, body, fall) = (route.chute().room(), station.room(), [route.fall_room()])
-  solid = chute + body + fall
-  if not solid.all(disc => @encloses(disc) or station.kind is none and disc.center.x.abs() < 80.0) {
-    return false
-  }
+fn route_to(flight: Flight, x: F64, slope: F64) -> Route {
+  descent = (x - flight.to.x).abs() * slope + bend_radius + fall_height
+  Route { flight, inlet: xy(x, flight.to.y + descent) }
+}
 
-  flight = route.flight_room()
-  midair = flight.filter(disc => disc.center.distance(route.flight.to) > 56.0)
-  older = @room[..@room.size - @newest().mechanism.room.size - min(@routes.size, 1)]
-  not (any_touch(body, chute)
-    or any_touch(midair, solid)
-    or any_touch(solid, @room)
-    or any_touch(flight, older))
+// The part has to be on the plot, and so does its shortest throw.
+fn Plot.has_room_for(self, station: Station) -> Bool {
+  ends = [station.inlet, station.throw(0).to].map(center => Disc { center, radius: 40 })
+  (station.room() + ends).all(disc => @encloses(disc))
 }
 
 fn Plot.encloses(self, disc: Disc) -> Bool {
   disc.radius - lift.near_edge <= disc.center.x * @side <= @width - disc.radius
 }
 
-fn Plot.add_route(edit self, route: Route) {
-  @routes.push(route)
-  @room.extend(route.flight_room() + route.chute().room() + [route.fall_room()])
+// Runs a last chute back to the lift, and makes the lift tall enough to meet it.
+fn Plot.close(self, open: Branch) -> Branch? {
+  for extra_time in 0..600 by 75 {
+    flight = open.newest().throw(extra_time)
+    route = route_to(flight, 0, 0.08)
+    if flight.to.x * @side < shortest_chute or route.inlet.y < 200.0 { continue }
+    if open.joined(route, Station.lift(route.inlet, -@side)) is some(closed) { return closed }
+  }
+
+  none
 }

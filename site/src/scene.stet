@@ -54,7 +54,7 @@ fn waiting_cup(machine: Machine, stage: Size) -> Figure {
 
 // Towers and posts are printed faintly, so that they seem to stand behind the machine.
 fn scaffolding(machine: Machine) -> Figure {
-  ground = machine.layout.frame.ground()
+  ground = machine.layout.ground()
   var path = ""
   for station in machine.layout.stations {
     path.add(tower(station.locate(station.mechanism.base), ground))

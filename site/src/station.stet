@@ -1,6 +1,7 @@
 // The kinds of part that people can pick, and a part that has been put in its place.
 import ./figure { Piece, pair, solid, still }
 import ./geometry { Disc, Vector, xy }
+import ./motion { Flight, gravity, thrown }
 import ./parts/boot
 import ./parts/lift
 import ./parts/mechanism { Mechanism }
@@ -60,6 +61,14 @@ pub fn Station.locate(self, point: Vector) -> Vector { @inlet + xy(point.x * @fa
 pub fn Station.carry(self, time: Int) -> Vector { @locate(@mechanism.carry(time)) }
 pub fn Station.outlet(self) -> Vector { @carry(@mechanism.delay) }
 pub fn Station.launch(self) -> Vector { xy(@mechanism.launch.x * @facing, @mechanism.launch.y) }
+
+// A flight from the outlet, which lands a while after the top of its arc.
+pub fn Station.throw(self, extra_time: Size) -> Flight {
+  (from, velocity) = (@outlet(), @launch())
+  rising = (-1000.0 * velocity.y / gravity).to_int_clamped(0, 1000)
+  duration = rising + 200 + extra_time
+  Flight { from, to: thrown(from, velocity, duration), duration }
+}
 
 pub fn Station.room(self) -> List<Disc> {
   @mechanism.room.map(disc => Disc { ..disc, center: @locate(disc.center) })
