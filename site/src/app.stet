@@ -10,7 +10,7 @@ view Page() {
   <main>
     <Picture
       machine={@built}
-      figures={scene.figures(@built)}
+      figures={scene.figures(@built, :shower, 1)}
       palette={:fairground}
       label="A drizzle machine"
     />

@@ -68,7 +68,7 @@ pub fn Pose.transform(self) -> Text {
 }
 
 // What a moving piece is told. `since_drop` is the time since a drop last got to its figure.
-pub data Cue { now: Int, since_drop: Int, loop_time: Int }
+pub data Cue { now: Int, phase: Int, since_drop: Int, loop_time: Int }
 
 // Shapes that move as one.
 pub data Piece { shapes: List<Shape>, motion: (fn(Cue) -> Pose)? }
@@ -90,5 +90,5 @@ pub data Figure {
 }
 
 pub fn Figure.transform(self) -> Text {
-  "translate({pair(@anchor)}) scale({number(@facing * @scale)} {number(@scale)})"
+  "translate({pair(@anchor)}) scale({(@facing * @scale).round_to(4)} {@scale.round_to(4)})"
 }

@@ -1,15 +1,22 @@
 // The whole picture of a machine, from back to front.
+import ./backdrop
 import ./cup
-import ./drizzle { Drop }
-import ./figure { Cue, Figure, Pose, Shape, line, solid, still, through }
-import ./geometry { Vector, xy }
+import ./drizzle { Crowd, Drop }
+import ./figure { Cue, Figure, Pose, Shape, line, solid, still }
+import ./geometry { xy }
 import ./inks { Ink }
 import ./machine { Machine }
+import ./scenery
 
 const chute_inks: [Ink; 3] = [:brass, :cool, :warm]
 
-pub fn figures(machine: Machine) -> List<Figure> {
-  var all: List<Figure> = [scaffolding(machine)]
+pub fn figures(machine: Machine, crowd: Crowd, seed: Int) -> List<Figure> {
+  var all: List<Figure> = [
+    backdrop.landscape(machine.layout),
+    backdrop.scaffolding(machine.layout),
+    backdrop.ground(machine.layout),
+  ]
+  all.append(scenery.scatter(machine.layout, crowd, seed))
   for i in 0..machine.stages().size {
     all.extend([part(machine, i), chute(machine, i)])
     if machine.stages()[i].remedy is :waiting_cup(_) { all.push(waiting_cup(machine, i)) }
@@ -20,7 +27,7 @@ pub fn figures(machine: Machine) -> List<Figure> {
 
 pub fn cue(machine: Machine, figure: Figure, now: Int) -> Cue {
   since_drop = machine.drizzle.time_since(figure.phase, now)
-  Cue { now, since_drop, loop_time: machine.loop_time() }
+  Cue { now, phase: figure.phase, since_drop, loop_time: machine.loop_time() }
 }
 
 fn part(machine: Machine, stage: Size) -> Figure {
@@ -50,34 +57,6 @@ fn waiting_cup(machine: Machine, stage: Size) -> Figure {
     anchor: route.inlet,
     facing: route.chute().heading(),
   }
-}
-
-// Towers and posts are printed faintly, so that they seem to stand behind the machine.
-fn scaffolding(machine: Machine) -> Figure {
-  ground = machine.layout.ground()
-  var path = ""
-  for station in machine.layout.stations {
-    path.add(tower(station.locate(station.mechanism.base), ground))
-  }
-
-  for route in machine.layout.routes {
-    for top in [route.chute().head, route.chute().foot()] {
-      path.add(through([top + xy(0, 16), xy(top.x, ground)]))
-    }
-  }
-
-  Figure { name: "Scaffolding", pieces: [still([line(path, ink: :faint)])] }
-}
-
-fn tower(top: Vector, ground: F64) -> Text {
-  foot = xy(top.x, ground)
-  half = xy(20, 0)
-  braces = ((ground - top.y) / 40.0).to_int_clamped(1, 1000)
-  zigzag = List.filled_by(braces + 1, i => {
-    top.toward(foot, F64(i) / F64(braces)) + if i % 2 == 0 { half } else { -half }
-  })
-
-  through([top - half, foot - half]) + through([top + half, foot + half]) + through(zigzag)
 }
 
 // The first drop of each loop has a color of its own, which lets the eye find the loop.

@@ -59,6 +59,7 @@ pub fn Station.label(self) -> Text { @kind?.label else "Lift" }
 pub fn Station.locate(self, point: Vector) -> Vector { @inlet + xy(point.x * @facing, point.y) }
 
 pub fn Station.carry(self, time: Int) -> Vector { @locate(@mechanism.carry(time)) }
+pub fn Station.base(self) -> Vector { @locate(@mechanism.base) }
 pub fn Station.outlet(self) -> Vector { @carry(@mechanism.delay) }
 pub fn Station.launch(self) -> Vector { xy(@mechanism.launch.x * @facing, @mechanism.launch.y) }
 

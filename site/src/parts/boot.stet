@@ -42,7 +42,7 @@ fn wound(time: Int) -> F64 { ease(time, 0, 480) - ramp(time, 520, delay).powi(2)
 
 fn kick(cue: Cue) -> Pose {
   time = cue.since_drop
-  followed = coast(time, delay - 20, 700) - ease(time, 700, 950)
+  followed = coast(time, delay, 700) - ease(time, 700, 950)
   Pose { at: ankle - xy(34.0 * wound(time), 0), angle: -24.0 * followed }
 }
 

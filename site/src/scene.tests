@@ -1,0 +1,77 @@
+import ./geometry { Vector }
+import ./layout { lay_out }
+import ./station { Kind }
+import ./timetable { LoopSeconds }
+
+fn with_every_part(seed: Int, seconds: LoopSeconds, crowd: Crowd) -> Machine {
+  Machine(lay_out(Kind.all, seed), seconds, crowd)
+}
+
+// The smallest turn that leaves a figure's spinning piece looking the same.
+table symmetry(name: Str, piece: Int) -> F64 {
+  "Bucket wheel" or "Screw" | 1      => 45
+  "Lift"                    | 1 or 2 => 120
+  "Gears"                   | 0      => 60
+  "Gears"                   | 1      => 120
+  "Pinwheel"                | 0      => 180
+  _                         | _      => 360
+}
+
+fn looks_the_same(one: Pose, other: Pose, turn: F64) -> Bool {
+  turns = (one.angle - other.angle) / turn
+  one.at.distance(other.at) < 0.001
+    and one.scale == other.scale
+    and (turns - turns.round()).abs() < 0.0001
+}
+
+test "after one loop, every piece is back, or has a twin in its place" (
+  seed: u8,
+  seconds: LoopSeconds,
+  crowd: Crowd,
+  now: u32,
+) {
+  machine = with_every_part(seed, seconds, crowd)
+  for figure in figures(machine, crowd, seed) {
+    (before, after) = (cue(machine, figure, now), cue(machine, figure, now + seconds * 1000))
+    for i, piece in figure.pieces {
+      expect figure.pieces.any(twin => {
+        looks_the_same(piece.pose(before), twin.pose(after), symmetry(figure.name, i))
+          and twin.shapes == piece.shapes
+      })
+    }
+  }
+}
+
+// Where a drop is as each of a part's pieces sees it, some time after the part has taken it.
+fn seen_by_pieces(machine: Machine, stage: Size, drop: Drop, elapsed: Int) -> List<Vector> {
+  figure = part(machine, stage)
+  now = machine.drizzle.entry(drop) + machine.stages()[stage].start + elapsed
+  offset = machine.position(drop, now) - figure.anchor
+  figure.pieces.map(piece => {
+    pose = piece.pose(cue(machine, figure, now))
+    (xy(offset.x * figure.facing, offset.y) - pose.at).turned(-pose.angle)
+  })
+}
+
+test "every mechanism is drawn where its drop is" (seed: u8, seconds: LoopSeconds, crowd: Crowd) {
+  machine = with_every_part(seed, seconds, crowd)
+  for drop in machine.drizzle.drops()[..machine.drizzle.rhythm.size + 1] {
+    for elapsed in [0, 250, 499] {
+      // It's in the scoop's bowl, and on top of the seesaw's plank.
+      expect seen_by_pieces(machine, 1, drop, elapsed)[1].distance(xy(0, 100)) < 0.01
+      expect (seen_by_pieces(machine, 2, drop, elapsed)[1].y + 15.0).abs() < 0.01
+
+      // It's in one of the lift's buckets, and one of the wheel's.
+      for stage in [0, 3] {
+        expect seen_by_pieces(machine, stage, drop, 400 + elapsed).any(at => at.length() < 0.01)
+      }
+
+      // One of the screw's blades is just behind it.
+      expect seen_by_pieces(machine, 4, drop, elapsed).any(at => at.distance(xy(15, 0)) < 0.01)
+    }
+
+    // It rides the umbrella's canopy down, and the boot's toe reaches it as it leaves.
+    expect seen_by_pieces(machine, 5, drop, 80)[0].length() < 0.01
+    expect seen_by_pieces(machine, 6, drop, 620)[0].distance(xy(50, 6)) < 11.0
+  }
+}
