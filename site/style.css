@@ -1,7 +1,62 @@
 @import "stet/look";
 
-/* The build works out the page's colors from this one. `stet doc PAGE-PARTS.look` has the other settings, and the classes. */
-@palette { color: #2a5bd7 }
+@palette { color: #d2452f; gray: warm }
 
+:root {
+  --font-heading: "Iowan Old Style", "Palatino Linotype", Palatino, Georgia, serif;
+  --wall: light-dark(#efe9dd, #191a21);
+  --mat: light-dark(#fffdf8, #2a2b35);
+}
+
+body { background: var(--wall) }
 svg { stroke-linecap: round; stroke-linejoin: round }
-.picture { display: block; height: 100dvh }
+
+/* The print is as large as the window's height allows, with the controls beside it. */
+main {
+  display: grid;
+  grid-template-columns: 21rem minmax(0, max(34rem, (100dvh - 7.75rem) * 1.2 + 1.25rem));
+  grid-template-rows: auto 1fr;
+  grid-template-areas: "masthead easel" "controls easel";
+  justify-content: center;
+  align-items: start;
+  gap: 1.25rem 2.25rem;
+  padding: 1.5rem;
+}
+
+.masthead { grid-area: masthead }
+.masthead h1 { font: 700 2.1rem/1.05 var(--font-heading); letter-spacing: -0.02em }
+.masthead small { display: block; font-size: 0.6em; font-style: italic; font-weight: 400; color: var(--primary-text) }
+.masthead p { margin-top: 0.5rem; color: var(--muted-foreground) }
+
+.easel { grid-area: easel; display: grid; gap: 0.75rem }
+
+.print {
+  padding: 0.625rem;
+  background: var(--mat);
+  box-shadow: 0 1px 2px #0003, 0 12px 28px -10px #0005;
+}
+
+.picture { display: block; width: 100%; height: auto; aspect-ratio: 1.2 }
+
+.controls { grid-area: controls; display: grid; gap: 1.25rem }
+.controls input[type=range] { width: 100% }
+.controls .segmented { display: flex; width: 100% }
+.controls .segmented button { flex: 1 }
+
+section { display: grid; grid-template-columns: minmax(0, 1fr); gap: 0.5rem }
+section > header { display: flex; flex-wrap: wrap; justify-content: space-between; align-items: baseline; gap: 0 1rem }
+section h2 { font: 700 1rem var(--font-heading) }
+section > header p { font-size: 0.8125rem; color: var(--muted-foreground) }
+
+.pair { display: grid; grid-auto-flow: column; grid-auto-columns: 1fr; gap: 0.5rem }
+
+@media (width < 56rem) {
+  main {
+    grid-template-columns: minmax(0, 40rem);
+    grid-template-rows: none;
+    grid-template-areas: "masthead" "easel" "controls";
+    padding: 1rem 0.75rem;
+  }
+
+  .print { padding: 0.25rem }
+}

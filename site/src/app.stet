@@ -1,18 +1,18 @@
-import ./layout { lay_out }
-import ./machine { Machine }
+import ./controls { Controls }
 import ./picture { Picture }
-import ./scene
-
-live built =
-  Machine(lay_out([:scoop, :wheel, :seesaw, :screw, :umbrella, :wheel, :boot], 1), 4, :shower)
+import ./workshop
 
 view Page() {
   <main>
-    <Picture
-      machine={@built}
-      figures={scene.figures(@built, :shower, 1)}
-      palette={:fairground}
-      label="A drizzle machine"
-    />
+    <hgroup class="masthead">
+      <h1><small>"The Endless "</small>"Drizzle Machine"</h1>
+      <p>"Pick some parts. They’ll pass the same drops round for ever, and never miss."</p>
+    </hgroup>
+    <div class="easel">
+      <div class="print">
+        <Picture design={workshop.chosen} machine={workshop.built} figures={workshop.figures}/>
+      </div>
+    </div>
+    <Controls/>
   </main>
 }

@@ -1,11 +1,75 @@
-import test_tabs { css, open_tab, wait }
+import test_tabs { BrowserTab, css, open_tab, wait }
 
 with test_tabs
 
-test "the page opens on a running machine" {
+const small = "/?parts=scoop-seesaw-wheel&loop=4&crowd=shower&inks=fairground&no=5"
+
+fn drawn(tab: BrowserTab, name: Str) -> Int { tab.count(css(".picture [data-name='{name}']")) }
+fn drop_count(tab: BrowserTab) -> Int { tab.count(css(".picture .drop")) }
+fn frame(tab: BrowserTab) -> Text? { tab.attribute(css(".picture"), "viewBox") }
+
+fn drop_poses(tab: BrowserTab) -> List<Text> {
+  List.filled_by(drop_count(tab), i => {
+    tab.attribute(css(".drop:nth-child({i + 1})"), "transform") else panic("a drop has no pose")
+  })
+}
+
+test "the page opens on a running machine with one part of each kind" {
   tab = open_tab("/")
-  expect tab.count(css("[data-name=Scoop]")) == 1
-  before = tab.attribute(css(".drop:first-child"), "transform")
+  for name in ["Lift", "Scoop", "Seesaw", "Bucket wheel", "Screw", "Umbrella", "Boot"] {
+    expect drawn(tab, name) == 1
+  }
+
+  before = drop_poses(tab)
   wait(200ms)
-  expect tab.attribute(css(".drop:first-child"), "transform") != before
+  expect drop_poses(tab) != before and drop_count(tab) == before.size
+}
+
+test "crowding adds drops and trimmings to the same layout" {
+  tab = open_tab(small)
+  (layout, loops) = (frame(tab), drop_count(tab) / 3)
+  tab.click("Mist")
+  expect tab.texts(css("#crowd-note")) == ["1 drop in each loop"]
+  expect drop_count(tab) == loops and drawn(tab, "Tulip") == 0
+  tab.click("Downpour")
+  expect drop_count(tab) == 4 * loops and drawn(tab, "Tulip") > 0
+  expect tab.texts(css(".facts"))
+    == ["No. 5 · {4 * loops} drops · once round in {loops} loops of 4 seconds"]
+  expect frame(tab) == layout
+}
+
+test "a new loop length retimes the same layout" {
+  tab = open_tab(small)
+  layout = frame(tab)
+  tab.type("Loop length", "7")
+  expect tab.texts(css("#loop-note")) == ["7 seconds"]
+  expect tab.texts(css("#crowd-note")) == ["6 drops in each loop"]
+  drops = drop_count(tab)
+  expect tab.texts(css(".facts"))
+    == ["No. 5 · {drops} drops · once round in {drops / 6} loops of 7 seconds"]
+  expect frame(tab) == layout
+}
+
+test "a reload keeps the machine, and Back undoes a change" {
+  tab = open_tab(small)
+  first = frame(tab)
+  tab.click("Regrow")
+  second = frame(tab)
+  expect second != first and drawn(tab, "Scoop") == 1
+
+  // Choosing what's already chosen leaves nothing to undo.
+  tab.click("Shower")
+  tab.reload()
+  expect frame(tab) == second
+  tab.back()
+  expect frame(tab) == first and tab.address() == small
+}
+
+test "a damaged link keeps what can be read of it" {
+  tab = open_tab("/?parts=boot-kettle-boot-boot&loop=99&crowd=mist&inks=&no=-4")
+  expect drawn(tab, "Boot") == 3
+  tab.click("Drizzle")
+  expect tab.address() == "/?parts=boot-boot-boot&loop=4&crowd=drizzle&inks=fairground&no=1"
+  tab.visit("/?parts=boot-boot")
+  expect drawn(tab, "Boot") == 1 and drawn(tab, "Scoop") == 1
 }

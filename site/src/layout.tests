@@ -1,6 +1,5 @@
+import ./design { Handful }
 import ./geometry { Vector }
-
-pub type Handful = List<Kind> where fewest_parts <= it.size <= most_parts
 
 // Everywhere that a drop can be on a route, whether its chute is straight, dipped or looped.
 fn points_on(route: Route) -> List<Vector> {

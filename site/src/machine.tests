@@ -1,7 +1,6 @@
+import ./design { Handful }
 import ./layout { lay_out }
 import ./station { Kind }
-
-type Handful = List<Kind> where 3 <= it.size <= 12
 
 // Each drop repeats the one before it in its slot, so one loop of them all covers every journey.
 fn runs_smoothly(machine: Machine) {

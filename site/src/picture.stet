@@ -1,29 +1,41 @@
 // Draws a scene in SVG. Only the transforms change from one frame to the next.
+import ./backdrop
+import ./design { Design }
 import ./figure { Figure, Shape }
 import ./inks { Palette }
 import ./machine { Machine }
 import ./player
 import ./scene
 
-pub view Picture(machine: Machine, figures: [Figure], palette: Palette, label: Str) {
+pub view Picture(design: Design, machine: Machine, figures: [Figure]) {
   live frame = machine.layout.frame
 
   <svg
     class="picture"
     viewBox={@frame.view_box()}
     role="img"
-    aria-label={label}
-    style.background-color={palette.color(:paper)}
+    aria-label="{design.title()}. {scene.facts(machine, design.seed)}"
   >
     for i, figure in figures key i {
-      <Moving machine={machine} figure={figure} palette={palette}/>
+      <Moving machine={machine} figure={figure} palette={design.palette}/>
     }
     <g class="drops">
       for i, drop in machine.drizzle.drops() key i {
         <g class="drop" transform={scene.drop_pose(machine, drop, player.now).transform()}>
-          <Shapes shapes={scene.drop_shapes(drop)} palette={palette}/>
+          <Shapes shapes={scene.drop_shapes(drop)} palette={design.palette}/>
         </g>
       }
+    </g>
+    <g
+      transform={backdrop.sheet(machine.layout).transform()}
+      fill={design.palette.color(:caption)}
+      font-family={scene.typeface}
+      text-anchor="middle"
+    >
+      <text class="name" y="953" font-size="30" font-style="italic">{design.title()}</text>
+      <text class="facts" y="981" font-size="17" letter-spacing="1">
+        {scene.facts(machine, design.seed)}
+      </text>
     </g>
   </svg>
 }

@@ -8,6 +8,8 @@ import ./inks { Ink }
 import ./machine { Machine }
 import ./scenery
 
+pub const typeface: Literal = "Iowan Old Style, Palatino Linotype, Palatino, Georgia, serif"
+
 const chute_inks: [Ink; 3] = [:brass, :cool, :warm]
 
 pub fn figures(machine: Machine, crowd: Crowd, seed: Int) -> List<Figure> {
@@ -23,6 +25,13 @@ pub fn figures(machine: Machine, crowd: Crowd, seed: Int) -> List<Figure> {
   }
 
   all
+}
+
+// The small print under the machine's name.
+pub fn facts(machine: Machine, seed: Int) -> Text {
+  (drops, timetable) = (machine.drizzle.drops().size, machine.drizzle.timetable)
+  loops = timetable.loops.with_noun("loop", "loops")
+  "No. {seed} · {drops} drops · once round in {loops} of {timetable.loop_seconds} seconds"
 }
 
 pub fn cue(machine: Machine, figure: Figure, now: Int) -> Cue {

@@ -27,7 +27,7 @@ pub fn carry(conveyor: Conveyor, time: Int) -> Vector {
 pub fn Conveyor.pieces(self, ink: Ink) -> List<Piece> {
   tray = still(rod("M-17 -2Q-16 14 0 15L26 18", :brass))
   bucket: List<Shape> = [solid("M-17 -5H17L12 18H-12Z", ink)]
-  [tray] + List.filled_by(@buckets, i => Piece { shapes: bucket, motion: hang(self, i, _) })
+  [tray] + List.filled_by(@buckets, i => Piece { shapes: bucket, motion: hang(copy self, i, _) })
 }
 
 // Drops are taken on the beat, so a bucket passes the pickup `feed_time` after every beat.

@@ -1,0 +1,50 @@
+import icons { Icon }
+import ./drizzle { Crowd }
+import ./workshop
+
+pub view Controls() {
+  <div class="controls">
+    <LoopLength/>
+    <Crowding/>
+    <div class="pair">
+      <button class="primary" on.click={workshop.regrow()}>
+        <Icon name={icons.sprout}/>"Regrow"
+      </button>
+    </div>
+  </div>
+}
+
+view LoopLength() {
+  <section>
+    <header>
+      <h2>"Loop length"</h2>
+      <p id="loop-note">"{workshop.chosen.loop_seconds} seconds"</p>
+    </header>
+    <input
+      type="range"
+      aria-label="Loop length"
+      min="2"
+      max="8"
+      value={workshop.chosen.loop_seconds}
+      on.input={workshop.set_loop(value)}
+    />
+  </section>
+}
+
+view Crowding() {
+  <section>
+    <header>
+      <h2>"Crowding"</h2>
+      <p id="crowd-note">
+        "{workshop.built.drizzle.rhythm.size.with_noun("drop", "drops")} in each loop"
+      </p>
+    </header>
+    <div class="segmented" role="group" aria-label="Crowding">
+      for crowd in Crowd.all {
+        <button aria-pressed={crowd == workshop.chosen.crowd} on.click={workshop.set_crowd(crowd)}>
+          {crowd.label}
+        </button>
+      }
+    </div>
+  </section>
+}

@@ -1,0 +1,59 @@
+// Everything that a person chooses, and how it's written in the page's address.
+import ./drizzle { Crowd }
+import ./inks { Palette }
+import ./layout { fewest_parts, most_parts }
+import ./station { Kind }
+import ./timetable { LoopSeconds }
+
+pub const seed_count = 9999
+
+pub type Handful = List<Kind> where fewest_parts <= it.size <= most_parts
+pub type Seed = Int where 1 <= it <= seed_count
+
+pub data Design {
+  parts: Handful = [:scoop, :wheel, :seesaw, :screw, :umbrella, :boot],
+  loop_seconds: LoopSeconds = 4,
+  crowd: Crowd = :shower,
+  palette: Palette = :fairground,
+  seed: Seed = 1,
+}
+
+pub fn Design.link(self) -> Href {
+  parts = @parts.map(kind => kind.name).join("-")
+  "?parts={parts}&loop={@loop_seconds}&crowd={@crowd.name}&inks={@palette.name}&no={@seed}"
+}
+
+// `field` looks a name up in an address. That may have been cut short or typed by hand, so whatever
+// can't be read keeps its usual value.
+pub fn from_link(field: fn(Str) -> Text) -> Design {
+  usual = Design {}
+  kinds = field("parts").split('-').list().filter_map(name => Kind.from_name(name))
+  Design {
+    parts: Handful.of(kinds) else usual.parts,
+    loop_seconds: LoopSeconds.of(field("loop").to_int() else 0) else usual.loop_seconds,
+    crowd: Crowd.from_name(field("crowd")) else usual.crowd,
+    palette: Palette.from_name(field("inks")) else usual.palette,
+    seed: Seed.of(field("no").to_int() else 0) else usual.seed,
+  }
+}
+
+const tempers: List<Text> = [
+  "Patient", "Needless", "Tireless", "Improbable", "Punctual", "Dignified", "Fretful", "Obliging",
+  "Solemn", "Giddy", "Patented",
+]
+
+const waters: List<Text> = [
+  "Puddle", "Dewdrop", "Mizzle", "Trickle", "Raindrop", "Dribble", "Gutter",
+]
+
+const trades: List<Text> = [
+  "Hoist", "Juggler", "Persuader", "Exerciser", "Engine", "Returner", "Mill", "Shuffler", "Delayer",
+  "Escort", "Circus", "Botherer", "Organ",
+]
+
+// Swapping any one part gives the machine a new name.
+pub fn Design.title(self) -> Text {
+  var number: Int = @seed
+  for kind in @parts { number = number * 6 + Int(kind) }
+  "The {tempers[number % tempers.size]} {waters[number % waters.size]} {trades[number % trades.size]}"
+}
