@@ -8,7 +8,7 @@
   --mat: light-dark(#fffdf8, #2a2b35);
 }
 
-body { background: var(--wall) }
+html, body { background: var(--wall) }
 svg { stroke-linecap: round; stroke-linejoin: round }
 
 /* The print is as large as the window's height allows, with the controls beside it. */
@@ -40,7 +40,7 @@ main {
 
 .controls { grid-area: controls; display: grid; gap: 1.25rem }
 .controls input[type=range] { width: 100% }
-.controls .segmented { display: flex; width: 100% }
+.controls .segmented { display: flex; width: 100%; background: light-dark(#0000000f, #ffffff0f) }
 .controls .segmented button { flex: 1 }
 
 section { display: grid; grid-template-columns: minmax(0, 1fr); gap: 0.5rem }
@@ -48,7 +48,41 @@ section > header { display: flex; flex-wrap: wrap; justify-content: space-betwee
 section h2 { font: 700 1rem var(--font-heading) }
 section > header p { font-size: 0.8125rem; color: var(--muted-foreground) }
 
+.pair button:not(.primary) { background: var(--mat); box-shadow: 0 1px 2px #0003 }
 .pair { display: grid; grid-auto-flow: column; grid-auto-columns: 1fr; gap: 0.5rem }
+
+.thumbnail {
+  display: block;
+  width: 100%;
+  height: auto;
+  aspect-ratio: 1.3;
+  padding: 0.2rem;
+  border: 1px solid light-dark(#0002, #fff2);
+  border-radius: 0.5rem;
+}
+
+button:enabled:hover > .thumbnail, [aria-expanded=true] > .thumbnail { border-color: var(--primary) }
+[role=menu] .thumbnail { width: 2.75rem; padding: 0.1rem }
+
+.tiles { display: grid; grid-template-columns: repeat(4, minmax(0, 1fr)); gap: 0.4rem }
+.tiles > li { position: relative; display: block; padding: 0; border: 0; background: none }
+.tiles > li > button:first-child:not(.tile) {
+  position: absolute;
+  inset: 0 auto auto -0.15rem;
+  z-index: 1;
+  width: 1.5rem;
+  height: 1.5rem;
+  min-width: 0;
+  min-height: 0;
+  color: #8d8a86;
+  background: none;
+}
+.tile { display: block; width: 100%; padding: 0; font-size: 0.6875rem; text-align: center; white-space: nowrap }
+.tile b { color: var(--primary-text) }
+
+.shelf { display: grid; grid-template-columns: repeat(6, minmax(0, 1fr)); gap: 0.3rem }
+.shelf button { padding: 0 }
+.shelf button:disabled { opacity: 0.4 }
 
 @media (width < 56rem) {
   main {

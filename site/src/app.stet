@@ -1,3 +1,4 @@
+import widgets/tooltips
 import ./controls { Controls }
 import ./picture { Picture }
 import ./workshop
@@ -14,5 +15,6 @@ view Page() {
       </div>
     </div>
     <Controls/>
+    <tooltips.Tooltips/>
   </main>
 }

@@ -1,18 +1,7 @@
-import test_tabs { BrowserTab, css, open_tab, wait }
+import test_tabs { css, open_tab, wait }
+import ./helpers { drawn, drop_count, drop_poses, frame, small }
 
 with test_tabs
-
-const small = "/?parts=scoop-seesaw-wheel&loop=4&crowd=shower&inks=fairground&no=5"
-
-fn drawn(tab: BrowserTab, name: Str) -> Int { tab.count(css(".picture [data-name='{name}']")) }
-fn drop_count(tab: BrowserTab) -> Int { tab.count(css(".picture .drop")) }
-fn frame(tab: BrowserTab) -> Text? { tab.attribute(css(".picture"), "viewBox") }
-
-fn drop_poses(tab: BrowserTab) -> List<Text> {
-  List.filled_by(drop_count(tab), i => {
-    tab.attribute(css(".drop:nth-child({i + 1})"), "transform") else panic("a drop has no pose")
-  })
-}
 
 test "the page opens on a running machine with one part of each kind" {
   tab = open_tab("/")
@@ -72,4 +61,14 @@ test "a damaged link keeps what can be read of it" {
   expect tab.address() == "/?parts=boot-boot-boot&loop=4&crowd=drizzle&inks=fairground&no=1"
   tab.visit("/?parts=boot-boot")
   expect drawn(tab, "Boot") == 1 and drawn(tab, "Scoop") == 1
+}
+
+test "a surprise draws the parts that it lists" {
+  tab = open_tab(small)
+  tab.click("Surprise me")
+  listed = tab.texts(css(".tile span"))
+  expect listed.size >= 4
+  for name in ["Scoop", "Seesaw", "Bucket wheel", "Screw", "Umbrella", "Boot"] {
+    expect drawn(tab, name) == listed.count(text => text.ends_with(name))
+  }
 }

@@ -1,14 +1,23 @@
 import icons { Icon }
 import ./drizzle { Crowd }
+import ./parts_tray { PartsTray }
 import ./workshop
 
 pub view Controls() {
   <div class="controls">
+    <PartsTray/>
     <LoopLength/>
     <Crowding/>
     <div class="pair">
-      <button class="primary" on.click={workshop.regrow()}>
+      <button
+        class="primary"
+        data-tip="Lay the same parts out another way"
+        on.click={workshop.regrow()}
+      >
         <Icon name={icons.sprout}/>"Regrow"
+      </button>
+      <button data-tip="Pick everything at random" on.click={workshop.surprise()}>
+        <Icon name={icons.dices}/>"Surprise me"
       </button>
     </div>
   </div>

@@ -1,4 +1,5 @@
 // Everything that a person chooses, and how it's written in the page's address.
+import random
 import ./drizzle { Crowd }
 import ./inks { Palette }
 import ./layout { fewest_parts, most_parts }
@@ -16,6 +17,19 @@ pub data Design {
   crowd: Crowd = :shower,
   palette: Palette = :fairground,
   seed: Seed = 1,
+}
+
+// Parts are drawn from a bag with two of each kind, so that no one kind takes over.
+pub fn surprise(seed: Seed) -> Design {
+  var rng = random.new(seed)
+  count = 4 + rng.below(6)
+  Design {
+    parts: rng.sample(Kind.all[..] + Kind.all, count),
+    loop_seconds: 3 + rng.below(6),
+    crowd: Crowd.all[1 + rng.below(3)],
+    palette: Palette.all[rng.below(Palette.all.size)],
+    seed,
+  }
 }
 
 pub fn Design.link(self) -> Href {

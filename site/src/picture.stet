@@ -1,11 +1,13 @@
 // Draws a scene in SVG. Only the transforms change from one frame to the next.
 import ./backdrop
 import ./design { Design }
-import ./figure { Figure, Shape }
+import ./figure { Cue, Figure, Shape }
+import ./geometry { bounds, origin }
 import ./inks { Palette }
 import ./machine { Machine }
 import ./player
 import ./scene
+import ./station { Kind, Station }
 
 pub view Picture(design: Design, machine: Machine, figures: [Figure]) {
   live frame = machine.layout.frame
@@ -50,6 +52,26 @@ view Moving(machine: Machine, figure: Figure, palette: Palette) {
       </g>
     }
   </g>
+}
+
+// A part at rest, by itself.
+pub view Thumbnail(kind: Kind, palette: Palette) {
+  live part = Station(kind, origin, 1)
+
+  at_rest = Cue { now: 200, phase: 0, since_drop: 2000, loop_time: 4000 }
+
+  <svg
+    class="thumbnail"
+    viewBox={bounds(@part.room()).view_box()}
+    aria-hidden="true"
+    style.background-color={palette.color(:paper)}
+  >
+    for i, piece in @part.pieces() key i {
+      <g transform={piece.pose(at_rest).transform()}>
+        <Shapes shapes={piece.shapes} palette={palette}/>
+      </g>
+    }
+  </svg>
 }
 
 view Shapes(shapes: [Shape], palette: Palette) {

@@ -12,6 +12,8 @@ const most_spare_beats = 4
 
 pub type LoopSeconds = Int where 2 <= it <= 8
 
+pub fn seconds(time: Int) -> Text { "{(F64(time) / 1000.0).to_fixed(2)} s" }
+
 // A part holds a drop for `delay`. The direct way to the next part then takes `travel`.
 pub data Trip { delay: Size, travel: Size } where travel > 0
 

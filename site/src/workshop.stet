@@ -1,11 +1,12 @@
 // The machine that's on show. Its design is kept only in the address, so a link shares it, a reload
 // keeps it, and Back undoes a change.
 import router
-import ./design { Design, Seed, seed_count }
+import ./design { Design, Handful, Seed, seed_count }
 import ./drizzle { Crowd }
 import ./layout { lay_out }
 import ./machine { Machine }
 import ./scene
+import ./station { Kind }
 import ./timetable { LoopSeconds }
 
 pub live chosen = design.from_link(name => router.query(name) else "")
@@ -23,6 +24,26 @@ fn choose(next: Design, gesture: Str = "") {
   if next != @chosen { router.step(next.link(), name: gesture) }
 }
 
+// A change that would leave too many parts or too few is ignored.
+fn choose_parts(take kinds: List<Kind>) {
+  choose(Design { ..@chosen, parts: Handful.of(kinds) else return })
+}
+
+pub fn add(kind: Kind) { choose_parts(@parts + [kind]) }
+pub fn remove(position: Size) { choose_parts(without(position)) }
+
+pub fn swap(position: Size, kind: Kind) {
+  choose_parts(@parts[..position] + [kind] + @parts[position + 1..])
+}
+
+pub fn move(from: Size, to: Size) {
+  var kinds = without(from)
+  kinds.insert(to, @parts[from])
+  choose_parts(kinds)
+}
+
+fn without(position: Size) -> List<Kind> { @parts[..position] + @parts[position + 1..] }
+
 pub fn set_loop(loop_seconds: LoopSeconds) {
   choose(Design { ..@chosen, loop_seconds }, gesture: "loop")
 }
@@ -30,5 +51,7 @@ pub fn set_loop(loop_seconds: LoopSeconds) {
 pub fn set_crowd(crowd: Crowd) { choose(Design { ..@chosen, crowd }) }
 
 pub fn regrow() { choose(Design { ..@chosen, seed: another_seed() }) }
+
+pub fn surprise() { choose(design.surprise(another_seed())) }
 
 fn another_seed() -> Seed { (@seed + Random.below(seed_count - 1)) % seed_count + 1 }

@@ -1,0 +1,52 @@
+import test_tabs { BrowserTab, css, open_tab, role }
+import ./helpers { drawn, frame, small }
+
+with test_tabs
+
+fn listed(tab: BrowserTab) -> List<Text> { tab.texts(css(".tile span")) }
+
+test "swapping a part regrows the machine, and swapping it back restores it" {
+  tab = open_tab(small)
+  (layout, name) = (frame(tab), tab.texts(css(".name")))
+  tab.click("Part 2: Seesaw")
+  tab.click(role(:menuitemradio, "Boot"))
+  expect listed(tab) == ["1 Scoop", "2 Boot", "3 Bucket wheel"]
+  expect drawn(tab, "Boot") == 1 and drawn(tab, "Seesaw") == 0
+  expect frame(tab) != layout and tab.texts(css(".name")) != name
+  expect tab.is_focused("Part 2: Boot")
+
+  tab.click("Part 2: Boot")
+  tab.click(role(:menuitemradio, "Seesaw"))
+  expect frame(tab) == layout
+}
+
+test "parts can be added until the machine is full" {
+  tab = open_tab("/?parts=scoop-scoop-scoop-scoop-scoop-wheel-wheel-wheel-wheel-wheel")
+  expect tab.texts(css("#room-note")) == ["Room for 2 more"]
+  tab.double_click("Add Screw")
+  expect listed(tab)[9..] == ["10 Bucket wheel", "11 Screw", "12 Screw"]
+    and drawn(tab, "Screw") == 2
+  expect tab.is_disabled("Add Scoop") and tab.is_visible("The machine is full")
+}
+
+test "parts can be removed until three are left" {
+  tab = open_tab("/?parts=scoop-boot-scoop-wheel")
+  tab.click("Part 3: Scoop")
+  tab.click("Remove")
+  expect listed(tab) == ["1 Scoop", "2 Boot", "3 Bucket wheel"] and drawn(tab, "Scoop") == 1
+  expect tab.is_focused("Part 3: Bucket wheel")
+  tab.click("Part 1: Scoop")
+  expect tab.is_disabled("A machine needs 3 parts")
+}
+
+test "a part can be moved, and a move that's given up changes nothing" {
+  tab = open_tab(small)
+  tab.press_in("Move Scoop", "space")
+  tab.press("right")
+  tab.press("escape")
+  expect tab.address() == small
+
+  tab.press_in("Move Scoop", "space")
+  for key in ["right", "right", "space"] { tab.press(key) }
+  expect listed(tab) == ["1 Seesaw", "2 Bucket wheel", "3 Scoop"]
+}
