@@ -38,6 +38,12 @@ main {
 
 .picture { display: block; width: 100%; height: auto; aspect-ratio: 1.2 }
 
+.toolbar { display: flex; flex-wrap: wrap; align-items: center; gap: 0.25rem }
+.toolbar [aria-pressed=true] { color: var(--primary-text); background: var(--mat) }
+.scrubber { flex: 1 1 8rem; display: flex; align-items: center; gap: 0.6rem; padding-inline: 0.4rem }
+.scrubber input { flex: 1; width: 0 }
+.scrubber span { font-size: 0.8125rem; font-variant-numeric: tabular-nums; color: var(--muted-foreground) }
+
 .controls { grid-area: controls; display: grid; gap: 1.25rem }
 .controls input[type=range] { width: 100% }
 .controls .segmented { display: flex; width: 100%; background: light-dark(#0000000f, #ffffff0f) }

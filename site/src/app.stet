@@ -1,6 +1,7 @@
 import widgets/tooltips
 import ./controls { Controls }
 import ./picture { Picture }
+import ./toolbar { Toolbar }
 import ./workshop
 
 view Page() {
@@ -13,6 +14,7 @@ view Page() {
       <div class="print">
         <Picture design={workshop.chosen} machine={workshop.built} figures={workshop.figures}/>
       </div>
+      <Toolbar/>
     </div>
     <Controls/>
     <tooltips.Tooltips/>

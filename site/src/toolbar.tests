@@ -1,0 +1,58 @@
+import test_tabs { css, open_blank_tab, open_tab, wait }
+import ./helpers { drop_count, drop_poses, small }
+
+with test_tabs
+
+test "after one loop, and not before, the same drops fill the same places" {
+  tab = open_tab(small)
+  tab.set_frame_rate(4)
+  wait(1100ms)
+  start = drop_poses(tab)
+  for half_seconds in 1..=8 {
+    wait(500ms)
+    expect drop_count(tab) == start.size
+    expect (drop_poses(tab).sorted() == start.sorted()) == (half_seconds == 8)
+  }
+
+  // There are three drops in a loop, so each has moved up three places.
+  expect drop_poses(tab)[3..] == start[..start.size - 3]
+}
+
+test "Pause stops the machine, and Play goes on from there" {
+  tab = open_tab(small)
+  tab.click("Pause")
+  paused = drop_poses(tab)
+  wait(3s)
+  expect drop_poses(tab) == paused
+  tab.click("Play")
+  wait(200ms)
+  expect drop_poses(tab) != paused
+  expect (tab.value("Moment in the loop").to_int() else -1) is 1..=999
+}
+
+test "the slider stops the machine at a moment, which a shorter loop wraps round" {
+  tab = open_tab(small)
+  tab.type("Moment in the loop", "3250")
+  wait(1s)
+  expect tab.texts(css("#moment")) == ["3.25 s"] and tab.is_visible("Play")
+  tab.type("Loop length", "2")
+  expect tab.texts(css("#moment")) == ["1.25 s"] and tab.value("Moment in the loop") == "1250"
+}
+
+test "slow motion runs at a quarter of the speed" {
+  tab = open_tab(small)
+  tab.set_frame_rate(10)
+  tab.type("Moment in the loop", "1000")
+  tab.click("Slow motion")
+  tab.click("Play")
+  wait(4s)
+  expect (tab.value("Moment in the loop").to_int() else -1) is 1950..=2050
+}
+
+test "the print starts still for someone who prefers less motion" {
+  tab = open_blank_tab()
+  tab.set_reduced_motion(true)
+  tab.visit(small)
+  wait(1s)
+  expect tab.texts(css("#moment")) == ["0.00 s"] and tab.is_visible("Play")
+}
