@@ -4,8 +4,12 @@
 
 :root {
   --font-heading: "Iowan Old Style", "Palatino Linotype", Palatino, Georgia, serif;
-  --wall: light-dark(#efe9dd, #191a21);
-  --mat: light-dark(#fffdf8, #2a2b35);
+  --wall: #efe9dd;
+  --mat: #fffdf8;
+}
+
+@media (prefers-color-scheme: dark) {
+  :root { --wall: #191a21; --mat: #2f303b }
 }
 
 html, body { background: var(--wall) }
@@ -46,13 +50,18 @@ main {
 
 .controls { grid-area: controls; display: grid; gap: 1.25rem }
 .controls input[type=range] { width: 100% }
-.controls .segmented { display: flex; width: 100%; background: light-dark(#0000000f, #ffffff0f) }
+.controls .segmented { display: flex; width: 100%; background: #8882 }
 .controls .segmented button { flex: 1 }
 
 section { display: grid; grid-template-columns: minmax(0, 1fr); gap: 0.5rem }
 section > header { display: flex; flex-wrap: wrap; justify-content: space-between; align-items: baseline; gap: 0 1rem }
 section h2 { font: 700 1rem var(--font-heading) }
 section > header p { font-size: 0.8125rem; color: var(--muted-foreground) }
+
+.swatches { display: grid; grid-template-columns: repeat(4, 1fr); gap: 0.4rem }
+.swatches button { padding: 0; border-radius: 0.5rem }
+.swatches svg { display: block; width: 100%; height: 2.25rem; border: 1px solid #8885; border-radius: inherit }
+.swatches [aria-pressed=true] { box-shadow: 0 0 0 1px var(--wall), 0 0 0 3px var(--primary) }
 
 .pair button:not(.primary) { background: var(--mat); box-shadow: 0 1px 2px #0003 }
 .pair { display: grid; grid-auto-flow: column; grid-auto-columns: 1fr; gap: 0.5rem }
@@ -63,7 +72,7 @@ section > header p { font-size: 0.8125rem; color: var(--muted-foreground) }
   height: auto;
   aspect-ratio: 1.3;
   padding: 0.2rem;
-  border: 1px solid light-dark(#0002, #fff2);
+  border: 1px solid #8885;
   border-radius: 0.5rem;
 }
 

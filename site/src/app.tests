@@ -72,3 +72,12 @@ test "a surprise draws the parts that it lists" {
     expect drawn(tab, name) == listed.count(text => text.ends_with(name))
   }
 }
+
+test "other inks recolor the print, and one drop in each loop keeps a color of its own" {
+  tab = open_tab(small)
+  loops = drop_count(tab) / 3
+  expect tab.count(css(".drop [fill='#ff8fb8']")) == loops
+  tab.click("Midnight")
+  expect tab.count(css(".drop [fill='#fff27a']")) == loops
+  expect tab.count(css(".drop [fill='#5fe6ff']")) == 2 * loops
+}

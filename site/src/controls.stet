@@ -1,5 +1,6 @@
 import icons { Icon }
 import ./drizzle { Crowd }
+import ./inks { Ink, Palette }
 import ./parts_tray { PartsTray }
 import ./workshop
 
@@ -8,6 +9,7 @@ pub view Controls() {
     <PartsTray/>
     <LoopLength/>
     <Crowding/>
+    <Inks/>
     <div class="pair">
       <button
         class="primary"
@@ -56,4 +58,39 @@ view Crowding() {
       }
     </div>
   </section>
+}
+
+view Inks() {
+  <section>
+    <header>
+      <h2>"Inks"</h2>
+      <p>{workshop.chosen.palette.label}</p>
+    </header>
+    <div class="swatches" role="group" aria-label="Inks">
+      for palette in Palette.all {
+        <button
+          class="plain"
+          aria-label={palette.label}
+          aria-pressed={palette == workshop.chosen.palette}
+          on.click={workshop.set_palette(palette)}
+        >
+          <Swatch palette={palette}/>
+        </button>
+      }
+    </div>
+  </section>
+}
+
+view Swatch(palette: Palette) {
+  <svg viewBox="0 0 78 36" aria-hidden="true" style.background-color={palette.color(:paper)}>
+    for i, ink in [Ink.warm, :brass, :cool, :water] key i {
+      <circle
+        cx={18 + 14 * i}
+        cy="18"
+        r="9"
+        fill={palette.color(ink)}
+        stroke={palette.color(:line)}
+      />
+    }
+  </svg>
 }

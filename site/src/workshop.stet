@@ -3,6 +3,7 @@
 import router
 import ./design { Design, Handful, Seed, seed_count }
 import ./drizzle { Crowd }
+import ./inks { Palette }
 import ./layout { lay_out }
 import ./machine { Machine }
 import ./scene
@@ -49,6 +50,7 @@ pub fn set_loop(loop_seconds: LoopSeconds) {
 }
 
 pub fn set_crowd(crowd: Crowd) { choose(Design { ..@chosen, crowd }) }
+pub fn set_palette(palette: Palette) { choose(Design { ..@chosen, palette }) }
 
 pub fn regrow() { choose(Design { ..@chosen, seed: another_seed() }) }
 
