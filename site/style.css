@@ -19,8 +19,8 @@ svg { stroke-linecap: round; stroke-linejoin: round }
 main {
   display: grid;
   grid-template-columns: 21rem minmax(0, max(34rem, (100dvh - 7.75rem) * 1.2 + 1.25rem));
-  grid-template-rows: auto 1fr;
-  grid-template-areas: "masthead easel" "controls easel";
+  grid-template-rows: auto 1fr auto;
+  grid-template-areas: "masthead easel" "controls easel" "ledger ledger";
   justify-content: center;
   align-items: start;
   gap: 1.25rem 2.25rem;
@@ -99,11 +99,15 @@ button:enabled:hover > .thumbnail, [aria-expanded=true] > .thumbnail { border-co
 .shelf button { padding: 0 }
 .shelf button:disabled { opacity: 0.4 }
 
+.ledger { grid-area: ledger; margin-top: 0.75rem; padding: 1.25rem; background: var(--background); border-radius: 0.75rem }
+.ledger h2 { font-size: 1.25rem }
+.ledger > header p { font-size: 0.875rem }
+
 @media (width < 56rem) {
   main {
     grid-template-columns: minmax(0, 40rem);
     grid-template-rows: none;
-    grid-template-areas: "masthead" "easel" "controls";
+    grid-template-areas: "masthead" "easel" "controls" "ledger";
     padding: 1rem 0.75rem;
   }
 

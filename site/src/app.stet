@@ -1,5 +1,6 @@
 import widgets/tooltips
 import ./controls { Controls }
+import ./ledger { Ledger }
 import ./picture { Picture }
 import ./toolbar { Toolbar }
 import ./workshop
@@ -17,6 +18,7 @@ view Page() {
       <Toolbar/>
     </div>
     <Controls/>
+    <Ledger/>
     <tooltips.Tooltips/>
   </main>
 }

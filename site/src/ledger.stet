@@ -1,0 +1,59 @@
+// The timetable as people read it, with a row for each part.
+import fields
+import extra/data_table
+import ./machine { Machine }
+import ./timetable { Remedy }
+import ./workshop
+
+pub data Row { part: Text, takes: Text, holds: Text, travels: Text, early: Text, remedy: Text }
+pub Row is fields.Fields
+
+fn rows(machine: Machine) -> List<Row> {
+  List.filled_by(machine.stages().size, i => {
+    (stage, label) = (machine.stages()[i], machine.layout.stations[i].label())
+    Row {
+      part: if i == 0 { label } else { "{i}. {label}" },
+      takes: exact(stage.start),
+      holds: exact(stage.trip.delay),
+      travels: exact(stage.trip.travel),
+      early: exact(stage.remedy.time()),
+      remedy: describe(stage.remedy),
+    }
+  })
+}
+
+// Nothing is rounded, so each row adds up.
+fn exact(time: Int) -> Text { "{time / 1000}.{(time % 1000).zero_pad(3)} s" }
+
+table describe(remedy: Remedy) -> Str {
+  :on_time         => "Nothing"
+  :longer_chute(_) => "A longer chute"
+  :waiting_cup(_)  => "A waiting cup"
+}
+
+fn time_column(field: Str, label: Str) -> data_table.Column {
+  data_table.column(field, label, sortable: false, numeric: true)
+}
+
+pub view Ledger() {
+  live columns = [
+    data_table.column("part", "Part", sortable: false),
+    time_column("takes", "Takes the drop at"),
+    time_column("holds", "Holds it for"),
+    time_column("travels", "Trip to the next part"),
+    time_column("early", "Would be early by"),
+    data_table.column("remedy", "So it gets", sortable: false),
+  ]
+  live table = data_table.table(rows(workshop.built), row => row.part, @columns, is_paged: false)
+  live timing = workshop.built.drizzle.timetable
+
+  <section class="ledger">
+    <header>
+      <h2>"Why it never misses"</h2>
+      <p id="total">
+        "One drop’s journey takes {exact(@timing.circuit_time())}, which is exactly {@timing.loops.with_noun("loop", "loops")}."
+      </p>
+    </header>
+    <data_table.Table table={@table} label="One drop’s journey"/>
+  </section>
+}

@@ -1,0 +1,41 @@
+import test_tabs { BrowserTab, css, open_tab }
+import ./helpers { drawn, small }
+
+with test_tabs
+
+fn column(tab: BrowserTab, number: Int) -> List<Text> {
+  tab.texts(css("tbody tr > :nth-child({number})")).filter(text => text != "")
+}
+
+fn times(tab: BrowserTab, number: Int) -> List<Int> {
+  column(tab, number)
+    .map(text => text.replace(".", "").replace(" s", "").to_int() else panic("not a time"))
+}
+
+test "the rows add up to whole loops, and each cup that's listed is drawn" {
+  tab = open_tab(small)
+  expect column(tab, 1) == ["Lift", "1. Scoop", "2. Seesaw", "3. Bucket wheel"]
+  var cups_seen = 0
+  for length in [2, 5, 8] {
+    tab.type("Loop length", "{length}")
+    (takes, holds, travels, early) = (times(tab, 2), times(tab, 3), times(tab, 4), times(tab, 5))
+    expect holds[1..] == [500, 650, 2150]
+
+    var clock = 0
+    for i, remedy in column(tab, 6) {
+      expect takes[i] == clock and clock % 500 == 0
+      expect (remedy == "A longer chute") == (0 < early[i] < 800)
+      expect (remedy == "A waiting cup") == (early[i] >= 800)
+      clock += holds[i] + travels[i] + early[i]
+    }
+
+    expect clock % (length * 1000) == 0
+    expect tab.texts(css("#total")) == [
+      "One drop’s journey takes {clock / 1000}.000 s, which is exactly {clock / 1000 / length} loops.",
+    ]
+    expect drawn(tab, "Waiting cup") == early.count(time => time >= 800)
+    cups_seen += drawn(tab, "Waiting cup")
+  }
+
+  expect cups_seen > 0
+}
