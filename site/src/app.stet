@@ -1,3 +1,4 @@
+import widgets/toasts
 import widgets/tooltips
 import ./controls { Controls }
 import ./ledger { Ledger }
@@ -19,6 +20,7 @@ view Page() {
     </div>
     <Controls/>
     <Ledger/>
+    <toasts.ToastList/>
     <tooltips.Tooltips/>
   </main>
 }

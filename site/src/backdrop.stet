@@ -16,21 +16,21 @@ pub fn sheet(layout: Layout) -> Figure {
 
 pub fn landscape(layout: Layout) -> Figure {
   var shapes: List<Shape> = [
-    tint("M-610 -10H610V1010H-610Z", :paper),
+    tint("M-600 0H600V1000H-600Z", :paper),
     tint(circle(xy(-130, 430), 330), :wash),
   ]
   for stripe in 0..7 {
     shapes.push(line("M-480 {520 + 36 * stripe}H220", ink: :paper, width: F64(3 + 3 * stripe)))
   }
 
-  shapes.push(tint("M-610 830Q-420 720 -200 835Q-20 770 150 840Q400 700 610 800V920H-610Z", :hills))
+  shapes.push(tint("M-600 830Q-420 720 -200 835Q-20 770 150 840Q400 700 600 800V920H-600Z", :hills))
 
   // The sun is on the other side from the lift.
   Figure { ..sheet(layout), pieces: [still(shapes)], facing: layout.stations[0].facing }
 }
 
 pub fn ground(layout: Layout) -> Figure {
-  shapes = [tint("M-610 910H610V1010H-610Z", :ground), line("M-610 910H610")]
+  shapes = [tint("M-600 910H600V1000H-600Z", :ground), line("M-600 910H600")]
   Figure { ..sheet(layout), pieces: [still(shapes)] }
 }
 

@@ -34,10 +34,11 @@ pub view Picture(design: Design, machine: Machine, figures: [Figure]) {
       font-family={scene.typeface}
       text-anchor="middle"
     >
-      <text class="name" y="953" font-size="30" font-style="italic">{design.title()}</text>
-      <text class="facts" y="981" font-size="17" letter-spacing="1">
-        {scene.facts(machine, design.seed)}
-      </text>
+      for line in scene.caption(design, machine) key line.y {
+        <text class={line.name} y={line.y} font-size={line.size} font-style={line.style}>
+          {line.text}
+        </text>
+      }
     </g>
   </svg>
 }

@@ -1,6 +1,7 @@
 // The whole picture of a machine, from back to front.
 import ./backdrop
 import ./cup
+import ./design { Design }
 import ./drizzle { Crowd, Drop }
 import ./figure { Cue, Figure, Pose, Shape, line, solid, still }
 import ./geometry { xy }
@@ -25,6 +26,22 @@ pub fn figures(machine: Machine, crowd: Crowd, seed: Int) -> List<Figure> {
   }
 
   all
+}
+
+// A line of text, placed on the backdrop's sheet.
+pub data Lettering { name: Literal, text: Text, y: Int, size: Int, style: Literal }
+
+pub fn caption(design: Design, machine: Machine) -> List<Lettering> {
+  [
+    Lettering { name: "name", text: design.title(), y: 953, size: 30, style: "italic" },
+    Lettering {
+      name: "facts",
+      text: facts(machine, design.seed),
+      y: 981,
+      size: 18,
+      style: "normal",
+    },
+  ]
 }
 
 // The small print under the machine's name.

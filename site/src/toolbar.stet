@@ -1,8 +1,26 @@
 // The row of buttons under the print.
+import browser
 import icons { Icon }
+import widgets/toasts
 import ./player
+import ./poster
 import ./timetable { seconds }
 import ./workshop
+
+action copy_link() {
+  skip if running
+
+  if await Clipboard.write(window.location.href) {
+    toasts.show("Link copied.", kind: :success)
+  } else {
+    toasts.show("This browser wouldn’t copy it. The address bar has the same link.", kind: :error)
+  }
+}
+
+fn save_print() {
+  print = poster.svg(workshop.chosen, workshop.built)
+  Files.download(File([print], poster.file_name(workshop.chosen), type: "image/svg+xml"))
+}
 
 pub view Toolbar() {
   <div class="toolbar">
@@ -16,6 +34,10 @@ pub view Toolbar() {
     <Tool label="Slow motion" aria-pressed={player.is_slow} on.click={player.toggle_slow()}>
       <Icon name={icons.snail}/>
     </Tool>
+    <button class="ghost" on.click={copy_link()}><Icon name={icons.link}/>"Copy link"</button>
+    <button class="ghost" data-tip="An SVG file that moves" on.click={save_print()}>
+      <Icon name={icons.download}/>"Save print"
+    </button>
   </div>
 }
 

@@ -56,3 +56,18 @@ test "the print starts still for someone who prefers less motion" {
   wait(1s)
   expect tab.texts(css("#moment")) == ["0.00 s"] and tab.is_visible("Play")
 }
+
+test "the copied link is the machine's address" {
+  tab = open_tab(small)
+  tab.click("Copy link")
+  expect (tab.copied() else "").ends_with(small) and tab.is_visible("Link copied.")
+}
+
+test "the saved print has the name and the facts that are on show" {
+  tab = open_tab(small)
+  tab.click("Save print")
+  [file] = tab.downloads() else panic("there should be one file")
+  [name, facts] = tab.texts(css(".picture text")) else panic("there should be two lines")
+  expect file.name == name.lower_ascii().replace(" ", "-") + ".svg"
+  expect file.text().contains(">{name}<") and file.text().contains(">{facts}<")
+}
