@@ -42,6 +42,23 @@ main {
 
 .picture { display: block; width: 100%; height: auto; aspect-ratio: 1.2 }
 
+.numbers { font: 700 19px var(--font-sans); text-anchor: middle; opacity: 0; transition: opacity 0.2s }
+main:has(.tiles:hover, .tiles :focus-visible, .tile[aria-expanded=true], .ledger:hover) .numbers { opacity: 1 }
+
+@media (prefers-reduced-motion: no-preference) {
+  .growing .sprout {
+    transform-box: fill-box;
+    transform-origin: bottom;
+    animation: sprout 0.4s cubic-bezier(0.3, 1.5, 0.6, 1) backwards;
+  }
+
+  .growing [data-name=Scaffolding] { animation: appear 0.6s backwards }
+  .growing .drops { animation: appear 0.3s 1s backwards }
+}
+
+@keyframes sprout { from { transform: scale(0) } }
+@keyframes appear { from { opacity: 0 } }
+
 .toolbar { display: flex; flex-wrap: wrap; align-items: center; gap: 0.25rem }
 .toolbar [aria-pressed=true] { color: var(--primary-text); background: var(--mat) }
 .scrubber { flex: 1 1 8rem; display: flex; align-items: center; gap: 0.6rem; padding-inline: 0.4rem }
@@ -90,7 +107,6 @@ button:enabled:hover > .thumbnail, [aria-expanded=true] > .thumbnail { border-co
   min-width: 0;
   min-height: 0;
   color: #8d8a86;
-  background: none;
 }
 .tile { display: block; width: 100%; padding: 0; font-size: 0.6875rem; text-align: center; white-space: nowrap }
 .tile b { color: var(--primary-text) }

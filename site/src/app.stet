@@ -14,7 +14,12 @@ view Page() {
     </hgroup>
     <div class="easel">
       <div class="print">
-        <Picture design={workshop.chosen} machine={workshop.built} figures={workshop.figures}/>
+        <Picture
+          key={workshop.layout_key}
+          design={workshop.chosen}
+          machine={workshop.built}
+          figures={workshop.figures}
+        />
       </div>
       <Toolbar/>
     </div>

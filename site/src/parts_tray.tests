@@ -1,4 +1,4 @@
-import test_tabs { BrowserTab, css, open_tab, role }
+import test_tabs { BrowserTab, css, open_tab, role, wait }
 import ./helpers { drawn, frame, small }
 
 with test_tabs
@@ -49,4 +49,14 @@ test "a part can be moved, and a move that's given up changes nothing" {
   tab.press_in("Move Scoop", "space")
   for key in ["right", "right", "space"] { tab.press(key) }
   expect listed(tab) == ["1 Seesaw", "2 Bucket wheel", "3 Scoop"]
+}
+
+test "new parts make the machine sprout again, and new timing doesn't" {
+  tab = open_tab(small)
+  tab.click("Pause")
+  wait(2s)
+  tab.click("Mist")
+  expect tab.count(css(".growing")) == 0
+  tab.click("Add Boot")
+  expect tab.count(css(".growing")) == 1 and tab.count(css(".numbers text")) == 4
 }

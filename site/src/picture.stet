@@ -1,7 +1,8 @@
 // Draws a scene in SVG. Only the transforms change from one frame to the next.
 import ./backdrop
 import ./design { Design }
-import ./figure { Cue, Figure, Shape }
+import ./drizzle { Drop }
+import ./figure { Cue, Figure, Pose, Shape }
 import ./geometry { bounds, origin }
 import ./inks { Palette }
 import ./machine { Machine }
@@ -11,9 +12,17 @@ import ./station { Kind, Station }
 
 pub view Picture(design: Design, machine: Machine, figures: [Figure]) {
   live frame = machine.layout.frame
+  var is_growing = true
+
+  // Once it has grown, a new cup or cloud shouldn't have to wait for its turn.
+  task settle {
+    await sleep(1500ms)
+    @is_growing = false
+  }
 
   <svg
     class="picture"
+    class.growing={@is_growing}
     viewBox={@frame.view_box()}
     role="img"
     aria-label="{design.title()}. {scene.facts(machine, design.seed)}"
@@ -23,11 +32,10 @@ pub view Picture(design: Design, machine: Machine, figures: [Figure]) {
     }
     <g class="drops">
       for i, drop in machine.drizzle.drops() key i {
-        <g class="drop" transform={scene.drop_pose(machine, drop, player.now).transform()}>
-          <Shapes shapes={scene.drop_shapes(drop)} palette={design.palette}/>
-        </g>
+        <Droplet machine={machine} drop={drop} palette={design.palette}/>
       }
     </g>
+    <PartNumbers machine={machine} palette={design.palette}/>
     <g
       transform={backdrop.sheet(machine.layout).transform()}
       fill={design.palette.color(:caption)}
@@ -46,10 +54,39 @@ pub view Picture(design: Design, machine: Machine, figures: [Figure]) {
 view Moving(machine: Machine, figure: Figure, palette: Palette) {
   live cue = scene.cue(machine, figure, player.now)
 
+  // A new machine sprouts in the order that a drop goes round it.
+  live turn = 800 * figure.phase / machine.drizzle.timetable.circuit_time()
+
   <g class="figure" data-name={figure.name} transform={figure.transform()}>
-    for i, piece in figure.pieces key i {
-      <g transform={if piece.motion is some(motion) { motion(@cue).transform() }}>
-        <Shapes shapes={piece.shapes} palette={palette}/>
+    <g class.sprout={figure.phase > 0} style.animation-delay="{@turn}ms">
+      for i, piece in figure.pieces key i {
+        <g transform={if piece.motion is some(motion) { motion(@cue).transform() }}>
+          <Shapes shapes={piece.shapes} palette={palette}/>
+        </g>
+      }
+    </g>
+  </g>
+}
+
+view Droplet(machine: Machine, drop: Drop, palette: Palette) {
+  live shapes = scene.drop_shapes(drop)
+
+  <g class="drop" transform={scene.drop_pose(machine, drop, player.now).transform()}>
+    <Shapes shapes={@shapes} palette={palette}/>
+  </g>
+}
+
+// The style sheet shows these while someone is busy with the list of parts or the timetable.
+view PartNumbers(machine: Machine, palette: Palette) {
+  <g class="numbers">
+    for i, part in machine.layout.stations[1..] key i {
+      <g
+        transform={
+          Pose { at: part.base(), scale: backdrop.sheet(machine.layout).scale }.transform()
+        }
+      >
+        <circle cy="14" r="16" fill={palette.color(:line)}/>
+        <text y="21" fill={palette.color(:paper)}>"{i + 1}"</text>
       </g>
     }
   </g>

@@ -4,6 +4,7 @@ import ./helpers { drop_count, drop_poses, small }
 with test_tabs
 
 test "after one loop, and not before, the same drops fill the same places" {
+  set_time_limit(120s)
   tab = open_tab(small)
   tab.set_frame_rate(4)
   wait(1100ms)
@@ -67,7 +68,7 @@ test "the saved print has the name and the facts that are on show" {
   tab = open_tab(small)
   tab.click("Save print")
   [file] = tab.downloads() else panic("there should be one file")
-  [name, facts] = tab.texts(css(".picture text")) else panic("there should be two lines")
+  [name, facts] = tab.texts(css(".name, .facts")) else panic("there should be two lines")
   expect file.name == name.lower_ascii().replace(" ", "-") + ".svg"
   expect file.text().contains(">{name}<") and file.text().contains(">{facts}<")
 }

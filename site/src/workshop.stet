@@ -16,6 +16,7 @@ pub live chosen = design.from_link(name => router.query(name) else "")
 pub live parts = @chosen.parts
 live seed = @chosen.seed
 live grown = lay_out(@parts, @seed)
+pub live layout_key = "{@seed} {@parts.map(kind => kind.name).join(" ")}"
 
 pub live built = Machine(@grown, @chosen.loop_seconds, @chosen.crowd)
 pub live figures = scene.figures(@built, @chosen.crowd, @seed)
