@@ -2,6 +2,7 @@
 import browser
 import icons { Icon }
 import widgets/toasts
+import ./chimes
 import ./player
 import ./poster
 import ./timetable { seconds }
@@ -33,6 +34,9 @@ pub view Toolbar() {
     <Scrubber/>
     <Tool label="Slow motion" aria-pressed={player.is_slow} on.click={player.toggle_slow()}>
       <Icon name={icons.snail}/>
+    </Tool>
+    <Tool label="Sound" aria-pressed={chimes.is_on} on.click={chimes.toggle()}>
+      <Icon name={if chimes.is_on { icons.volume_2 } else { icons.volume_x }}/>
     </Tool>
     <button class="ghost" on.click={copy_link()}><Icon name={icons.link}/>"Copy link"</button>
     <button class="ghost" data-tip="An SVG file that moves" on.click={save_print()}>

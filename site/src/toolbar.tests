@@ -72,3 +72,16 @@ test "the saved print has the name and the facts that are on show" {
   expect file.name == name.lower_ascii().replace(" ", "-") + ".svg"
   expect file.text().contains(">{name}<") and file.text().contains(">{facts}<")
 }
+
+test "sound is off until it's asked for, and survives a change of machine" {
+  tab = open_tab(small)
+  tab.set_frame_rate(4)
+  expect tab.attribute("Sound", "aria-pressed") == "false"
+  tab.click("Sound")
+  wait(1s)
+  tab.click("Add Boot")
+  wait(1s)
+  expect tab.attribute("Sound", "aria-pressed") == "true"
+  tab.click("Sound")
+  expect tab.attribute("Sound", "aria-pressed") == "false"
+}
