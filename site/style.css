@@ -40,6 +40,12 @@ main {
   box-shadow: 0 1px 2px #0003, 0 12px 28px -10px #0005;
 }
 
+.print:fullscreen { display: grid; grid-template-columns: min(100vw, 120vh); place-content: center; padding: 0; background: #111218 }
+
+/* The zoom buttons keep out of the picture until they're wanted. */
+.print button { transition: opacity 0.2s }
+.print:not(:hover, :focus-within) button, .print:fullscreen button:not(:hover, :focus-visible) { opacity: 0 }
+
 .picture { display: block; width: 100%; height: auto; aspect-ratio: 1.2 }
 
 .numbers { font: 700 19px var(--font-sans); text-anchor: middle; opacity: 0; transition: opacity 0.2s }

@@ -1,3 +1,4 @@
+import extra/zoomable { Zoomable }
 import widgets/toasts
 import widgets/tooltips
 import ./controls { Controls }
@@ -14,12 +15,14 @@ view Page() {
     </hgroup>
     <div class="easel">
       <div class="print">
-        <Picture
-          key={workshop.layout_key}
-          design={workshop.chosen}
-          machine={workshop.built}
-          figures={workshop.figures}
-        />
+        <Zoomable label="The print" most={5.0}>
+          <Picture
+            key={workshop.layout_key}
+            design={workshop.chosen}
+            machine={workshop.built}
+            figures={workshop.figures}
+          />
+        </Zoomable>
       </div>
       <Toolbar/>
     </div>

@@ -81,3 +81,10 @@ test "other inks recolor the print, and one drop in each loop keeps a color of i
   expect tab.count(css(".drop [fill='#fff27a']")) == loops
   expect tab.count(css(".drop [fill='#5fe6ff']")) == 2 * loops
 }
+
+test "the page fits a phone" {
+  tab = open_tab("/")
+  tab.resize(340, 700)
+  expect not tab.overflows_horizontally(css("html"))
+  expect tab.bounding_box(css(".picture")).width > 280.0
+}

@@ -8,6 +8,17 @@ import ./poster
 import ./timetable { seconds }
 import ./workshop
 
+var has_full_screen = document.supports("fullscreenEnabled") and document.fullscreen_enabled
+
+action fill_screen() {
+  skip if running
+
+  print = document.query_selector(".print") else return
+  await print.request_fullscreen() catch _ {
+    toasts.show("This browser wouldn’t go full screen.", kind: :error)
+  }
+}
+
 action copy_link() {
   skip if running
 
@@ -38,6 +49,9 @@ pub view Toolbar() {
     <Tool label="Sound" aria-pressed={chimes.is_on} on.click={chimes.toggle()}>
       <Icon name={if chimes.is_on { icons.volume_2 } else { icons.volume_x }}/>
     </Tool>
+    if @has_full_screen {
+      <Tool label="Full screen" on.click={fill_screen()}><Icon name={icons.expand}/></Tool>
+    }
     <button class="ghost" on.click={copy_link()}><Icon name={icons.link}/>"Copy link"</button>
     <button class="ghost" data-tip="An SVG file that moves" on.click={save_print()}>
       <Icon name={icons.download}/>"Save print"
