@@ -112,6 +112,7 @@ button:enabled:hover > .thumbnail, [aria-expanded=true] > .thumbnail { border-co
   height: 1.5rem;
   min-width: 0;
   min-height: 0;
+  padding: 0.25rem 0.375rem;
   color: #8d8a86;
 }
 .tile { display: block; width: 100%; padding: 0; font-size: 0.6875rem; text-align: center; white-space: nowrap }
@@ -127,11 +128,23 @@ button:enabled:hover > .thumbnail, [aria-expanded=true] > .thumbnail { border-co
 
 @media (width < 56rem) {
   main {
-    grid-template-columns: minmax(0, 40rem);
-    grid-template-rows: none;
-    grid-template-areas: "masthead" "easel" "controls" "ledger";
+    display: flex;
+    flex-direction: column;
+    align-items: stretch;
+    gap: 1rem;
+    max-width: 40rem;
+    margin-inline: auto;
     padding: 1rem 0.75rem;
   }
 
+  .easel { display: contents }
   .print { padding: 0.25rem }
+  .toolbar { justify-content: center }
+  .ledger { padding: 0.75rem }
+}
+
+/* On an upright phone, the print stays in view while the controls scroll under it. */
+@media (width < 56rem) and (aspect-ratio < 2 / 3) {
+  html { scroll-padding-top: 85vw }
+  .print { position: sticky; top: 0; z-index: 5 }
 }

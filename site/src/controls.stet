@@ -6,10 +6,6 @@ import ./workshop
 
 pub view Controls() {
   <div class="controls">
-    <PartsTray/>
-    <LoopLength/>
-    <Crowding/>
-    <Inks/>
     <div class="pair">
       <button
         class="primary"
@@ -22,6 +18,10 @@ pub view Controls() {
         <Icon name={icons.dices}/>"Surprise me"
       </button>
     </div>
+    <PartsTray/>
+    <LoopLength/>
+    <Crowding/>
+    <Inks/>
   </div>
 }
 

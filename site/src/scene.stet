@@ -75,13 +75,15 @@ fn chute(machine: Machine, stage: Size) -> Figure {
 }
 
 fn waiting_cup(machine: Machine, stage: Size) -> Figure {
-  route = machine.layout.routes[stage]
+  fed = machine.layout.stations[(stage + 1) % machine.stages().size]
+
+  // Its handle points away from the part that it feeds.
   Figure {
     name: "Waiting cup",
     pieces: cup.pieces(),
     phase: machine.stages()[stage].end - cup.drip_time,
-    anchor: route.inlet,
-    facing: route.chute().heading(),
+    anchor: fed.inlet,
+    facing: -fed.facing,
   }
 }
 

@@ -52,7 +52,9 @@ fn find_gap(
 
 // Machinery is bolted to a tower, flowers grow on the ground, and the rest floats.
 fn spot(layout: Layout, trimming: Trimming, radius: F64, edit rng: Rng) -> Vector {
-  in_the_sky = layout.frame.point(0.06 + 0.88 * rng.float(), 0.08 + 0.62 * rng.float())
+  margin = radius / layout.frame.height
+  in_the_sky =
+    layout.frame.point(margin + (1.0 - 2.0 * margin) * rng.float(), margin + 0.62 * rng.float())
   lowest = layout.ground() - radius
   match trimming {
     :cloud | :balloon | :bird => in_the_sky
