@@ -58,7 +58,7 @@ test "a damaged link keeps what can be read of it" {
   tab = open_tab("/?parts=boot-kettle-boot-boot&loop=99&crowd=mist&inks=&no=-4")
   expect drawn(tab, "Boot") == 3
   tab.click("Drizzle")
-  expect tab.address() == "/?parts=boot-boot-boot&loop=4&crowd=drizzle&inks=fairground&no=1"
+  expect tab.address() == "/?parts=boot-boot-boot&loop=4&crowd=drizzle&inks=fairground&no=5"
   tab.visit("/?parts=boot-boot")
   expect drawn(tab, "Boot") == 1 and drawn(tab, "Scoop") == 1
 }

@@ -21,6 +21,13 @@ pub fn Branch.newest(self) -> read Station {
   if @legs.is_empty() { @root } else { @legs[@legs.size - 1].station }
 }
 
+// How far it has got from the lift.
+pub fn Branch.reach(self) -> F64 {
+  var furthest = 0.0
+  for leg in @legs { furthest = max(furthest, leg.station.inlet.x.abs()) }
+  furthest
+}
+
 // Pieces may touch only where one hands a drop to the next.
 pub fn Branch.joined(self, route: Route, take station: Station) -> Branch? {
   (chute, body) = (route.chute().room(), station.room())

@@ -16,7 +16,7 @@ pub data Design {
   loop_seconds: LoopSeconds = 4,
   crowd: Crowd = :shower,
   palette: Palette = :fairground,
-  seed: Seed = 1,
+  seed: Seed = 5,
 }
 
 // Parts are drawn from a bag with two of each kind, so that no one kind takes over.

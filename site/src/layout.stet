@@ -29,7 +29,7 @@ pub fn lay_out(kinds: [Kind], seed: Int) -> Layout {
   side = plot.either_way(edit rng)
   var grown = List<Branch>(), harvests = 0
   for attempt in 0..40 {
-    width = F64(520 + 115 * kinds.size) * (1.0 + 0.17 * F64(attempt))
+    width = F64(680 + 110 * kinds.size) * (1.0 + 0.17 * F64(attempt))
     circuits = Plot { width, side }.grow(kinds, edit rng)
     if not circuits.is_empty() { harvests += 1 }
     grown.append(circuits)

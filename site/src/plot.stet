@@ -10,8 +10,8 @@ import ./route { Route, fall_height }
 import ./station { Kind, Station }
 
 const shortest_chute = 175.0
-const branches_kept = 20
-const offshoots_per_branch = 28
+const branches_kept = 14
+const offshoots_per_branch = 80
 
 // The lift's inlet is at an x of 0, and the plot stretches away from it in the direction `side`.
 pub data Plot { width: F64, side: F64 }
@@ -51,11 +51,12 @@ fn Plot.extend(self, branches: [Branch], kind: Kind, edit rng: Rng) -> List<Bran
 }
 
 fn Offshoot.patch(self) -> (Int, Int, Bool) {
-  cell = @route.inlet / 150.0
+  cell = @route.inlet / 110.0
   (cell.x.to_int_clamped(), cell.y.to_int_clamped(), @facing > 0.0)
 }
 
-// A good offshoot loses little height. A little luck makes each seed's machine different.
+// A good offshoot loses little height, and spreads across the plot. A little luck makes each seed's
+// machine different.
 fn Plot.propose(self, index: Size, parent: Branch, edit rng: Rng) -> Offshoot {
   flight = parent.newest().throw(rng.below(520))
   span = shortest_chute + rng.float().powi(2) * @width * 0.2
@@ -64,7 +65,9 @@ fn Plot.propose(self, index: Size, parent: Branch, edit rng: Rng) -> Offshoot {
 
   // A part that faces back will have to throw its drop under its own chute.
   turning = if facing == route.chute().heading() { 0.0 } else { 30.0 }
-  Offshoot { branch: index, route, facing, cost: route.inlet.y + turning + 60.0 * rng.float() }
+  reach = max(parent.reach(), route.inlet.x.abs())
+  cost = route.inlet.y + turning - 0.25 * reach + 60.0 * rng.float()
+  Offshoot { branch: index, route, facing, cost }
 }
 
 pub fn either_way(edit rng: Rng) -> F64 {
