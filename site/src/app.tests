@@ -88,3 +88,10 @@ test "the page fits a phone" {
   expect not tab.overflows_horizontally(css("html"))
   expect tab.bounding_box(css(".picture")).width > 280.0
 }
+
+test "pressing things at random never breaks the page" {
+  set_time_limit(180s)
+  tab = open_tab(small)
+  tab.set_frame_rate(2)
+  tab.run_random_steps(30)
+}

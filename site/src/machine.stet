@@ -20,6 +20,9 @@ pub type Machine {
   }
 
 pub fn Machine.new(take layout: Layout, loop_seconds: LoopSeconds, crowd: Crowd) -> Machine {
+  claim result.loop_time() == loop_seconds * 1000
+  claim result.drizzle.timetable.circuit_time() % (loop_seconds * 1000) == 0
+
   trips = List.filled_by(layout.stations.size, i => {
     Trip { delay: layout.stations[i].mechanism.delay, travel: layout.routes[i].direct_time() }
   })

@@ -1,5 +1,6 @@
 import ./geometry { Vector }
 import ./layout { lay_out }
+import ./motion { Track }
 import ./station { Kind }
 import ./timetable { LoopSeconds }
 
@@ -73,5 +74,39 @@ test "every mechanism is drawn where its drop is" (seed: u8, seconds: LoopSecond
     // It rides the umbrella's canopy down, and the boot's toe reaches it as it leaves.
     expect seen_by_pieces(machine, 5, drop, 80)[0].length() < 0.01
     expect seen_by_pieces(machine, 6, drop, 620)[0].distance(xy(50, 6)) < 11.0
+  }
+}
+
+fn rail_length(figure: Figure) -> F64 {
+  points = figure.pieces[0].shapes[0].path[1..].split('L').list().map(point => {
+    [x, y] = point.words().list().filter_map(word => word.to_float()) else panic("not a point")
+    xy(x, y)
+  })
+
+  Track(points).length()
+}
+
+test "a drop that would be early gets a longer rail, or a cup that opens for it" (
+  seed: u8,
+  seconds: LoopSeconds,
+) {
+  machine = with_every_part(seed, seconds, :downpour)
+  for i, stage in machine.stages() {
+    route = machine.layout.routes[i]
+    straight = Figure { name: "Chute", pieces: [still(route.chute().shapes(0, :warm))] }
+    added = rail_length(chute(machine, i)) - rail_length(straight)
+    if stage.remedy is :longer_chute(time) {
+      expect added > F64(time) * 0.15 - 5.0
+    } else {
+      expect added == 0.0
+    }
+
+    if stage.remedy is not :waiting_cup(_) { continue }
+    mug = waiting_cup(machine, i)
+    expect machine.position(Drop { lap: 0, slot: 0 }, stage.end - 320)
+        .distance(mug.anchor - xy(0, 44))
+      < 0.01
+    expect [320, 100].map(early => mug.pieces[1].pose(cue(machine, mug, stage.end - early)).angle)
+      == [0.0, 100.0]
   }
 }

@@ -35,6 +35,8 @@ test "the slider stops the machine at a moment, which a shorter loop wraps round
   tab = open_tab(small)
   tab.type("Moment in the loop", "3250")
   wait(1s)
+  expect tab.attribute(css("[data-name='Loop dial'] g g:last-child"), "transform")
+    == "translate(0 0) rotate(292.5) scale(1)"
   expect tab.texts(css("#moment")) == ["3.25 s"] and tab.is_visible("Play")
   tab.type("Loop length", "2")
   expect tab.texts(css("#moment")) == ["1.25 s"] and tab.value("Moment in the loop") == "1250"
