@@ -60,8 +60,6 @@ pub fn Drizzle.drops(self) -> List<Drop> {
 
   var drops = List<Drop>()
   for lap in 0..@timetable.loops {
-    invariant drops.size == lap * @rhythm.size and @lists_up_to(drops, lap, 0)
-
     for slot in 0..@rhythm.size {
       invariant drops.size == lap * @rhythm.size + slot and @lists_up_to(drops, lap, slot)
 

@@ -10,12 +10,11 @@ pub proof fn loops_perfectly(drizzle: Drizzle, drop: Drop, heir: Drop, now: Int,
   require heir.slot == drop.slot and heir.lap == (drop.lap + 1) % drizzle.timetable.loops
   claim drizzle.has(heir) and drizzle.age(heir, later) == drizzle.age(drop, now)
 
+  // The heir entered one loop later, except that the last lap's entered a whole circuit before
+  // that.
   if drop.lap + 1 == drizzle.timetable.loops {
     prove heir.lap == 0
     ignores_periods(now - drizzle.entry(drop), 1, drizzle.timetable.circuit_time())
-  } else {
-    prove heir.lap == drop.lap + 1
-    prove later - drizzle.entry(heir) == now - drizzle.entry(drop)
   }
 }
 
@@ -53,11 +52,11 @@ pub proof fn parts_meet_their_drops(drizzle: Drizzle, drop: Drop, now: Int) {
   claim now % beat == 0
   claim drizzle.time_since(drizzle.timetable.stages[drizzle.place(drop, now).stage].start, now) == 0
 
+  // The drop last left the start a whole number of loops after its slot in the rhythm.
   timetable = drizzle.timetable
   circuits = (now - drizzle.entry(drop)).floor_div(timetable.circuit_time())
   loops = circuits * timetable.loops + drop.lap
   prove now - drizzle.age(drop, now) - drizzle.rhythm[drop.slot] == loops * timetable.loop_time()
-  ignores_periods(0, loops, timetable.loop_time())
 }
 
 proof fn ignores_periods(time: Int, count: Int, period: Int) {

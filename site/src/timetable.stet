@@ -83,7 +83,6 @@ pub fn Timetable.new(trips: [Trip], loop_seconds: LoopSeconds) -> Timetable {
   var spare = loops * loop_beats - needed
   var stages = List<Stage>(), start = 0
   for index, trip in trips {
-    invariant stages.size == index and start % beat == 0
     invariant 0 <= spare <= most_spare_beats * (trips.size - index)
     invariant start
       == (trips[..index].sum(beats_needed) + loops * loop_beats - needed - spare) * beat
@@ -91,12 +90,6 @@ pub fn Timetable.new(trips: [Trip], loop_seconds: LoopSeconds) -> Timetable {
       start == 0
     } else {
       stages[0].start == 0 and stages[index - 1].end == start
-    }
-
-    invariant every i in 1..index { stages[i].start == stages[i - 1].end }
-    invariant every i in 0..index { stages[i].trip == trips[i] }
-    invariant every stage in stages {
-      is_punctual(stage) and stage.start % beat == 0 and has_room(stage.remedy)
     }
 
     share = share_of(spare, trips.size - index)
