@@ -30,12 +30,12 @@ These are proved of the timing, which is in whole milliseconds. They hold for ev
 Turning those times into a picture is only tested, mostly on generated machines:
 
 - A layout is found, fits its print, and no part's route crosses another's. The search is bounded, and panics if it finds nothing, which no design that's been tried has made it do.
-- Drops don't jump or run into each other, and each bowl, plank, bucket and blade is drawn where its drop is.
+- Drops don't jump or run into each other, and each rail, bowl, plank, bucket and blade is drawn where its drop is.
 - A chute really is longer by the time that it has to use up, and a cup opens for its drop.
 - Every moving piece, including the scenery, looks the same after one loop. So do the drops in a saved file.
 - The controls, the caption and the timetable, which page tests read back.
 
-The notes and their times are tested, but nobody has listened to them. Full screen was checked by eye, and zooming has no test here.
+The notes and their times are tested, but nobody has listened to them. Full screen and zooming were only checked by eye.
 
 ## The code
 

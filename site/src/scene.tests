@@ -67,6 +67,10 @@ test "every mechanism is drawn where its drop is" (seed: u8, seconds: LoopSecond
         expect seen_by_pieces(machine, stage, drop, 400 + elapsed).any(at => at.length() < 0.01)
       }
 
+      // The wheel turns with its buckets, so the drop stays at the end of a spoke.
+      spoke = seen_by_pieces(machine, 3, drop, 400 + elapsed)[1].angle() / 45.0
+      expect (spoke - spoke.round()).abs() < 0.001
+
       // One of the screw's blades is just behind it.
       expect seen_by_pieces(machine, 4, drop, elapsed).any(at => at.distance(xy(15, 0)) < 0.01)
     }
@@ -77,13 +81,13 @@ test "every mechanism is drawn where its drop is" (seed: u8, seconds: LoopSecond
   }
 }
 
-fn rail_length(figure: Figure) -> F64 {
+fn rail(figure: Figure) -> Track {
   points = figure.pieces[0].shapes[0].path[1..].split('L').list().map(point => {
     [x, y] = point.words().list().filter_map(word => word.to_float()) else panic("not a point")
     xy(x, y)
   })
 
-  Track(points).length()
+  Track(points)
 }
 
 test "a drop that would be early gets a longer rail, or a cup that opens for it" (
@@ -94,7 +98,7 @@ test "a drop that would be early gets a longer rail, or a cup that opens for it"
   for i, stage in machine.stages() {
     route = machine.layout.routes[i]
     straight = Figure { name: "Chute", pieces: [still(route.chute().shapes(0, :warm))] }
-    added = rail_length(chute(machine, i)) - rail_length(straight)
+    added = rail(chute(machine, i)).length() - rail(straight).length()
     if stage.remedy is :longer_chute(time) {
       expect added > F64(time) * 0.15 - 5.0
     } else {
@@ -108,5 +112,20 @@ test "a drop that would be early gets a longer rail, or a cup that opens for it"
       < 0.01
     expect [320, 100].map(early => mug.pieces[1].pose(cue(machine, mug, stage.end - early)).angle)
       == [0.0, 100.0]
+  }
+}
+
+test "a drop rolls on the rail that's drawn" {
+  machine = with_every_part(each(1..4), 4, :mist)
+  for i, stage in machine.stages() {
+    drawn = rail(chute(machine, i))
+    points = List.filled_by(1001, step => drawn.at(F64(step) / 1000.0))
+    lands = stage.start + stage.trip.delay + machine.layout.routes[i].flight.duration
+
+    // The last 400 ms of a trip are the bend and the fall.
+    for now in lands..stage.end - stage.remedy.cup_time() - 400 by 50 {
+      position = machine.position(Drop { lap: 0, slot: 0 }, now)
+      expect points.any(point => point.distance(position) < 16.0)
+    }
   }
 }
