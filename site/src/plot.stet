@@ -70,8 +70,10 @@ fn Plot.propose(self, index: Size, parent: Branch, edit rng: Rng) -> Offshoot {
   Offshoot { branch: index, route, facing, cost }
 }
 
+// Links rely on a seed's numbers. Stet promises to keep those of `below` and `float` from one
+// release to the next, but not those of `chance`.
 pub fn either_way(edit rng: Rng) -> F64 {
-  if rng.chance(0.5) { 1.0 } else { -1.0 }
+  if rng.float() < 0.5 { 1.0 } else { -1.0 }
 }
 
 fn route_to(flight: Flight, x: F64, slope: F64) -> Route {
