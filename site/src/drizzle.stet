@@ -103,8 +103,20 @@ pub fn Drizzle.time_since(self, age: Int, now: Int) -> Int {
     result <= (now - age - time).floor_mod(@timetable.loop_time())
   }
 
+  claim any time in @rhythm {
+    result == (now - age - time).floor_mod(@timetable.loop_time())
+  }
+
   var latest = @timetable.loop_time() - 1
-  for time in @rhythm {
+  for slot, time in @rhythm {
+    invariant if slot == 0 {
+      latest == @timetable.loop_time() - 1
+    } else {
+      any earlier in @rhythm[..slot] {
+        latest == (now - age - earlier).floor_mod(@timetable.loop_time())
+      }
+    }
+
     latest = min(latest, (now - age - time).floor_mod(@timetable.loop_time()))
   }
 

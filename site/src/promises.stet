@@ -59,6 +59,48 @@ pub proof fn parts_meet_their_drops(drizzle: Drizzle, drop: Drop, now: Int) {
   prove now - drizzle.age(drop, now) - drizzle.rhythm[drop.slot] == loops * timetable.loop_time()
 }
 
+// Nothing swings at thin air. When the latest stroke of a part or a cup began, a drop was just
+// reaching it. `phase` is how far round the circuit it stands.
+pub proof fn every_stroke_has_a_drop(drizzle: Drizzle, phase: Int, began: Int, now: Int) {
+  require 0 <= phase < drizzle.timetable.circuit_time()
+  require began == now - drizzle.time_since(phase, now)
+  require began - drizzle.timetable.circuit_time() >= Int.min_value()
+  claim any drop: Drop { drizzle.has(drop) and drizzle.age(drop, began) == phase }
+
+  // That drop entered some whole number of loops after a slot in the rhythm, which gives its lap.
+  (loop_time, laps) = (drizzle.timetable.loop_time(), drizzle.timetable.loops)
+  slot = drizzle.rhythm.find_where(time => now - began == (now - phase - time).floor_mod(loop_time))
+    else return
+  loops = (now - phase - drizzle.rhythm[slot]).floor_div(loop_time)
+  drop = Drop { lap: loops.floor_mod(laps), slot }
+  circuits = loops.floor_div(laps)
+  prove began - drizzle.entry(drop) == phase + circuits * drizzle.timetable.circuit_time()
+  ignores_periods(phase, circuits, drizzle.timetable.circuit_time())
+  prove drizzle.has(drop) and drizzle.age(drop, began) == phase
+}
+
+// A stroke keeps pace with the drop that set it off, for a full second before another can begin.
+pub proof fn no_stroke_is_cut_short(drizzle: Drizzle, drop: Drop, began: Int, now: Int) {
+  require drizzle.has(drop) and began <= now < began + 1000
+  claim drizzle.time_since(drizzle.age(drop, began), now) == now - began
+
+  (loop_time, own) = (drizzle.timetable.loop_time(), drizzle.rhythm[drop.slot])
+  phase = drizzle.age(drop, began)
+  circuits = (began - drizzle.entry(drop)).floor_div(drizzle.timetable.circuit_time())
+  loops = circuits * drizzle.timetable.loops + drop.lap
+  prove began - phase - own == loops * loop_time
+  prove every time in drizzle.rhythm {
+    (now - phase - time).floor_mod(loop_time)
+      == now - began + own - time + if time > own { loop_time } else { 0 }
+  } by {
+    if time > own {
+      ignores_periods(now - began + own - time + loop_time, loops - 1, loop_time)
+    } else {
+      ignores_periods(now - began + own - time, loops, loop_time)
+    }
+  }
+}
+
 proof fn ignores_periods(time: Int, count: Int, period: Int) {
   require period > 0
   claim (time + count * period).floor_mod(period) == time.floor_mod(period)
