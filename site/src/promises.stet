@@ -1,7 +1,7 @@
 // What's true of every machine at every moment, however long it has been running.
 import ./drizzle { Drizzle, Drop, spacing }
 import ./machine { Machine }
-import ./timetable { beat }
+import ./timetable { Place, beat }
 
 // After one loop, each drop's place has been taken by the next one in its slot, which looks the
 // same.
@@ -31,6 +31,25 @@ pub proof fn drops_keep_apart(drizzle: Drizzle, one: Drop, other: Drop, now: Int
   claim (drizzle.place(one, now).elapsed - drizzle.place(other, now).elapsed).abs() >= spacing
 }
 
+// Once a part has taken a drop, it holds it for the whole of its delay, and then not again until
+// the drop has been all the way round.
+pub proof fn parts_hold_drops_for_their_delay(
+  machine: Machine,
+  station: Size,
+  drop: Drop,
+  taken: Int,
+  now: Int,
+) {
+  require machine.drizzle.has(drop)
+  require machine.drizzle.place(drop, taken) == Place { stage: station, elapsed: 0 }
+  require taken <= now < taken + machine.drizzle.timetable.circuit_time()
+  claim (machine.holder(drop, now) == station)
+    == (now - taken < machine.layout.stations[station].mechanism.delay)
+
+  ages_with_the_clock(machine.drizzle, drop, taken, now)
+}
+
+// Nor does any other part that deals with a drop in one stroke.
 pub proof fn no_scoop_holds_two_drops(
   machine: Machine,
   station: Size,
@@ -40,7 +59,7 @@ pub proof fn no_scoop_holds_two_drops(
 ) {
   require machine.drizzle.has(one) and machine.drizzle.has(other)
   require machine.holder(one, now) == station and machine.holder(other, now) == station
-  require machine.layout.stations[station].kind == :scoop
+  require machine.layout.stations[station].kind is some(:scoop | :seesaw | :umbrella | :boot)
   claim one == other
 
   if one != other { drops_keep_apart(machine.drizzle, one, other, now) }
@@ -99,6 +118,14 @@ pub proof fn no_stroke_is_cut_short(drizzle: Drizzle, drop: Drop, began: Int, no
       ignores_periods(now - began + own - time, loops, loop_time)
     }
   }
+}
+
+proof fn ages_with_the_clock(drizzle: Drizzle, drop: Drop, then: Int, now: Int) {
+  require drizzle.has(drop) and then <= now < then + drizzle.timetable.circuit_time()
+
+  spec unwrapped = drizzle.age(drop, then) + now - then
+  claim drizzle.age(drop, now) == unwrapped
+    or drizzle.age(drop, now) == unwrapped - drizzle.timetable.circuit_time()
 }
 
 proof fn ignores_periods(time: Int, count: Int, period: Int) {

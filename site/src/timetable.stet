@@ -60,9 +60,12 @@ pub type Timetable {
   pub readonly loops: Int,
   pub readonly stages: List<Stage>,
 }
-  // The stages follow one another with no gaps, and take a whole number of loops.
+  // The stages follow one another with no gaps or overlaps, and take a whole number of loops.
   claim @loops >= 1 and @stages.size >= 1 and @stages[0].start == 0
   claim every i in 1..@stages.size { @stages[i].start == @stages[i - 1].end }
+  claim every later in 0..@stages.size {
+    every earlier in 0..later { @stages[earlier].end <= @stages[later].start }
+  }
   claim @stages[@stages.size - 1].end == @loops * @loop_seconds * 1000
   // A drop reaches each part just as that part takes it, which is on a beat.
   claim every stage in @stages { is_punctual(stage) and stage.start % beat == 0 }
