@@ -18,8 +18,21 @@ pub type Machine {
   claim every i in 0..@layout.stations.size {
     @drizzle.timetable.stages[i].trip.delay == @layout.stations[i].mechanism.delay
   }
+  // A trip is timed by its own route: the arc, the straight chute and the fall.
+  claim @layout.routes.size >= @layout.stations.size
+  claim every i, stage in @drizzle.timetable.stages {
+    route = @layout.routes[i]
+    stage.trip.travel == route.flight.duration + route.chute().direct_time() + route.fall().duration
+  }
+  // Each chute is its route's, lengthened for as long as the timetable asks.
+  claim @chutes.size == @layout.stations.size
+  claim every i, stage in @drizzle.timetable.stages {
+    identical(@chutes[i], @layout.routes[i].chute().track(stage.remedy.chute_time()))
+  }
 
 pub fn Machine.new(take layout: Layout, loop_seconds: LoopSeconds, crowd: Crowd) -> Machine {
+  claim identical(result.layout, layout)
+  claim result.drizzle.rhythm.size == crowd.drops_per_loop(loop_seconds)
   claim result.loop_time() == loop_seconds * 1000
   claim result.drizzle.timetable.circuit_time() % (loop_seconds * 1000) == 0
 
@@ -47,6 +60,28 @@ pub fn Machine.holder(self, drop: Drop, now: Int) -> Size? {
 }
 
 pub fn Machine.position(self, drop: Drop, now: Int) -> Vector {
+  require @drizzle.has(drop)
+
+  // A drop spends just the time on each piece of its way that its trip was timed by.
+  spec here = @drizzle.place(drop, now)
+  spec part = @layout.stations[here.stage]
+  spec way = @layout.routes[here.stage]
+  spec remedy = @stages()[here.stage].remedy
+  spec flown = here.elapsed - part.mechanism.delay
+  spec rolled = flown - way.flight.duration
+  spec fallen = rolled - way.chute().direct_time() - remedy.chute_time()
+  claim if flown < 0 { identical(result, part.carry(here.elapsed)) }
+  claim if flown >= 0 and rolled < 0 { identical(result, way.flight.at(flown)) }
+  claim if rolled >= 0 and fallen < 0 {
+    any along: F64 { identical(result, @chutes[here.stage].at(along)) }
+  }
+
+  claim if fallen >= 0 and remedy is not :waiting_cup(_) {
+    identical(result, way.fall().at(fallen))
+  }
+
+  claim if fallen >= 0 { identical(result.x, way.fall().at(fallen).x) }
+
   place = @drizzle.place(drop, now)
   if @holder(drop, now) is some(station) { return @layout.stations[station].carry(place.elapsed) }
 

@@ -35,6 +35,14 @@ pub fn Remedy.cup_time(self) -> Int {
   if self is :waiting_cup(time) { time } else { 0 }
 }
 
+// All of a drop's lost time goes to its chute, or all of it to its cup.
+pub proof fn remedies_use_their_time(time: Int) {
+  claim Remedy.on_time.chute_time() == 0 and Remedy.on_time.cup_time() == 0
+  claim Remedy.longer_chute(time).chute_time() == time and Remedy.longer_chute(time).cup_time() == 0
+  claim Remedy.waiting_cup(time).chute_time() == 0 and Remedy.waiting_cup(time).cup_time() == time
+  claim every remedy: Remedy { remedy.time() == remedy.chute_time() + remedy.cup_time() }
+}
+
 fn remedy_for(early: Int) -> Remedy {
   if early == 0 { return :on_time }
   if early < shortest_wait { :longer_chute(early) } else { :waiting_cup(early) }
