@@ -42,7 +42,7 @@ pub fn Drizzle.new(take timetable: Timetable, crowd: Crowd) -> Drizzle {
 
 // Spreads drops over a loop as evenly as the beats allow.
 fn spread(count: Int, loop_seconds: LoopSeconds) -> List<Int> {
-  require 1 <= count <= loop_seconds
+  proved require 1 <= count <= loop_seconds
   claim result.size == count and is_well_spaced(result, loop_seconds)
 
   List.filled_by(count, slot => slot * loop_seconds * 2 / count * beat)

@@ -1,7 +1,7 @@
 // What's true of every machine at every moment, however long it has been running.
-import ./drizzle { Drizzle, Drop, spacing }
+import ./drizzle { Drizzle, Drop }
 import ./machine { Machine }
-import ./timetable { Place, beat }
+import ./timetable { Place }
 
 // After one loop, each drop's place has been taken by the next one in its slot, which looks the
 // same.
@@ -24,11 +24,21 @@ pub proof fn no_drop_is_lost(drizzle: Drizzle, drop: Drop, now: Int, next: Int) 
   claim drizzle.age(drop, next) == (drizzle.age(drop, now) + 1) % drizzle.timetable.circuit_time()
 }
 
-// Two drops in one stage are always a second or more apart.
+// Two drops are always a second or more apart, whichever way round the circuit that's measured.
 pub proof fn drops_keep_apart(drizzle: Drizzle, one: Drop, other: Drop, now: Int) {
   require drizzle.has(one) and drizzle.has(other) and one != other
-  require drizzle.place(one, now).stage == drizzle.place(other, now).stage
-  claim (drizzle.place(one, now).elapsed - drizzle.place(other, now).elapsed).abs() >= spacing
+
+  spec gap = (drizzle.age(one, now) - drizzle.age(other, now)).abs()
+  claim 1000 <= gap <= drizzle.timetable.circuit_time() - 1000
+  claim if drizzle.place(one, now).stage == drizzle.place(other, now).stage {
+    (drizzle.place(one, now).elapsed - drizzle.place(other, now).elapsed).abs() >= 1000
+  }
+
+  // They entered that far apart, and have kept pace since.
+  circuit = drizzle.timetable.circuit_time()
+  lead = drizzle.entry(other) - drizzle.entry(one)
+  prove 1000 <= lead.abs() <= circuit - 1000
+  wraps_at_most_once(now - drizzle.entry(other), lead, circuit)
 }
 
 // Once a part has taken a drop, it holds it for the whole of its delay, and then not again until
@@ -68,7 +78,7 @@ pub proof fn no_scoop_holds_two_drops(
 // When a drop reaches a part, it's on a beat, and that part's stroke is just starting.
 pub proof fn parts_meet_their_drops(drizzle: Drizzle, drop: Drop, now: Int) {
   require drizzle.has(drop) and drizzle.place(drop, now).elapsed == 0
-  claim now % beat == 0
+  claim now % 500 == 0
   claim drizzle.time_since(drizzle.timetable.stages[drizzle.place(drop, now).stage].start, now) == 0
 
   // The drop last left the start a whole number of loops after its slot in the rhythm.
@@ -131,4 +141,11 @@ proof fn ages_with_the_clock(drizzle: Drizzle, drop: Drop, then: Int, now: Int) 
 proof fn ignores_periods(time: Int, count: Int, period: Int) {
   require period > 0
   claim (time + count * period).floor_mod(period) == time.floor_mod(period)
+}
+
+proof fn wraps_at_most_once(time: Int, step: Int, period: Int) {
+  require step.abs() < period
+
+  spec moved = ((time + step).floor_mod(period) - time.floor_mod(period)).abs()
+  claim moved == step.abs() or moved == period - step.abs()
 }

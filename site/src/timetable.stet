@@ -6,7 +6,6 @@ pub const beat = 500
 // A drop that's this early gets a cup. A loop of chute that long would bring it back round into
 // the drop behind.
 pub const shortest_wait = 800
-pub const longest_wait = 2499
 
 const most_spare_beats = 4
 
@@ -55,11 +54,12 @@ spec fn is_punctual(stage: Stage) -> Bool {
   stage.start + stage.trip.delay + stage.trip.travel + stage.remedy.time() == stage.end
 }
 
+// The claims spell out README.md's figures, so that changing a constant can't change them too.
 spec fn has_room(remedy: Remedy) -> Bool {
   match remedy {
     :on_time => true
-    :longer_chute(time) => 0 < time < shortest_wait
-    :waiting_cup(time) => shortest_wait <= time <= longest_wait
+    :longer_chute(time) => 0 < time < 800
+    :waiting_cup(time) => 800 <= time < 2500
   }
 }
 
@@ -76,7 +76,7 @@ pub type Timetable {
   }
   claim @stages[@stages.size - 1].end == @loops * @loop_seconds * 1000
   // A drop reaches each part just as that part takes it, which is on a beat.
-  claim every stage in @stages { is_punctual(stage) and stage.start % beat == 0 }
+  claim every stage in @stages { is_punctual(stage) and stage.start % 500 == 0 }
   claim every stage in @stages { has_room(stage.remedy) }
 
 // It takes four stages to use up the most time that can be left over in the last loop.
@@ -118,7 +118,7 @@ fn beats_needed(trip: Trip) -> Int { (trip.delay + trip.travel).ceil_div(beat) }
 
 // Even shares would seldom be long enough for a cup, so every third stage takes a larger one.
 fn share_of(spare: Int, stages_left: Int) -> Int {
-  require stages_left >= 1 and 0 <= spare <= most_spare_beats * stages_left
+  proved require stages_left >= 1 and 0 <= spare <= most_spare_beats * stages_left
   claim 0 <= result <= most_spare_beats
   claim 0 <= spare - result <= most_spare_beats * (stages_left - 1)
 
@@ -129,7 +129,11 @@ fn share_of(spare: Int, stages_left: Int) -> Int {
 pub fn Timetable.loop_time(self) -> Int { @loop_seconds * 1000 }
 
 // How long a drop takes to go all the way round.
-pub fn Timetable.circuit_time(self) -> Int { @loops * @loop_time() }
+pub fn Timetable.circuit_time(self) -> Int {
+  claim result == @stages[@stages.size - 1].end
+
+  @loops * @loop_time()
+}
 
 // A point of the circuit, as a stage and the time since that began.
 pub data Place { stage: Size, elapsed: Int }
@@ -137,6 +141,8 @@ pub data Place { stage: Size, elapsed: Int }
 // Where a drop is, `age` after the first part took it.
 pub fn Timetable.place_at(self, age: Int) -> Place {
   require 0 <= age < @circuit_time()
+  claim never panics
+  claim terminates
   claim result.stage < @stages.size and result.elapsed >= 0
   claim @stages[result.stage].start + result.elapsed == age and age < @stages[result.stage].end
 
