@@ -18,6 +18,41 @@ table symmetry(name: Str, piece: Int) -> F64 {
   _                         | _      => 360
 }
 
+fn read_point(text: Str) -> Vector {
+  [x, y] = text.words().list().filter_map(word => word.to_float()) else panic("not a point")
+  xy(x, y)
+}
+
+// The corners of a path that's made of straight lines, and the centers of its circles.
+fn landmarks(shape: Shape) -> List<Vector> {
+  var points = List<Vector>()
+  for outline in shape.path[1..].split('M') {
+    if outline.cut('a') is (left, some(arcs)) {
+      points.push(read_point(left) + xy(arcs.cut(' ').0.to_float() else panic("not a radius"), 0))
+    } else {
+      points.extend(outline.replace("Z", "").split('L').list().map(read_point))
+    }
+  }
+
+  points
+}
+
+test "a spinning piece is drawn with the symmetry that it needs to loop" {
+  var checked = Set<Text>()
+  for figure in figures(with_every_part(1, 4, :downpour), :downpour, 1) {
+    for i, piece in figure.pieces {
+      turn = symmetry(figure.name, i)
+      if turn == 360.0 { continue }
+      checked.add("{figure.name} {i}")
+      for points in piece.shapes.map(landmarks) {
+        expect points.all(point => points.any(other => other.distance(point.turned(turn)) < 0.03))
+      }
+    }
+  }
+
+  expect checked.size == 7
+}
+
 fn looks_the_same(one: Pose, other: Pose, turn: F64) -> Bool {
   turns = (one.angle - other.angle) / turn
   one.at.distance(other.at) < 0.001
@@ -81,14 +116,7 @@ test "every mechanism is drawn where its drop is" (seed: u8, seconds: LoopSecond
   }
 }
 
-fn rail(figure: Figure) -> Track {
-  points = figure.pieces[0].shapes[0].path[1..].split('L').list().map(point => {
-    [x, y] = point.words().list().filter_map(word => word.to_float()) else panic("not a point")
-    xy(x, y)
-  })
-
-  Track(points)
-}
+fn rail(figure: Figure) -> Track { Track(landmarks(figure.pieces[0].shapes[0])) }
 
 test "a drop that would be early gets a longer rail, or a cup that opens for it" (
   seed: u8,
