@@ -9,6 +9,9 @@ const floor_height = 44.0
 // How long a drop takes to fall from the cup's floor to the part.
 pub const drip_time = 310
 
+// This long after one drop is let go, the next has sunk to the floor, so the flap has to be shut.
+const settle_time = 380
+
 // How high the cup holds a drop that's due at the part in `time_left`. `leads` says how far in
 // front of it the next drops are, since it rests on any that haven't gone yet.
 pub fn height(time_left: Int, leads: [Int]) -> F64 {
@@ -19,7 +22,7 @@ pub fn height(time_left: Int, leads: [Int]) -> F64 {
   var total = floor_height
   for lead in leads {
     gone_for = lead + drip_time - time_left
-    total += 2.0 * drop_radius * (1.0 - ease(gone_for, 80, 380))
+    total += 2.0 * drop_radius * (1.0 - ease(gone_for, 80, settle_time))
   }
 
   total
@@ -36,6 +39,6 @@ pub fn pieces() -> List<Piece> {
 
 // The flap is cued by the drop that it lets go.
 fn flap(cue: Cue) -> Pose {
-  opened = coast(cue.since_drop, 0, 150) - ease(cue.since_drop, 260, 520)
+  opened = coast(cue.since_drop, 0, 150) - ease(cue.since_drop, 260, settle_time)
   Pose { at: xy(-15, -31), angle: 100.0 * opened }
 }

@@ -157,3 +157,24 @@ test "a drop rolls on the rail that's drawn" {
     }
   }
 }
+
+test "a cup's flap is shut whenever a drop is resting on it, even one that has queued" {
+  var queues = 0
+  for seed in 1..4 {
+    machine = with_every_part(seed, 8, :downpour)
+    for i, stage in machine.stages() {
+      if stage.remedy is not :waiting_cup(_) { continue }
+      if stage.remedy.cup_time() > 1500 { queues += 1 }
+      mug = waiting_cup(machine, i)
+      for now in stage.end - stage.remedy.cup_time()..stage.end - 310 {
+        at = drop_pose(machine, Drop { lap: 0, slot: 0 }, now).at - mug.anchor
+        expect at.x.abs() < 0.001 and -84.001 < at.y < -43.999
+        if at.y > -44.0001 {
+          expect mug.pieces[1].pose(cue(machine, mug, now)).angle < 0.1
+        }
+      }
+    }
+  }
+
+  expect queues > 0
+}
