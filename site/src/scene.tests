@@ -82,7 +82,7 @@ test "after one loop, every piece is back, or has a twin in its place" (
 fn seen_by_pieces(machine: Machine, stage: Size, drop: Drop, elapsed: Int) -> List<Vector> {
   figure = part(machine, stage)
   now = machine.drizzle.entry(drop) + machine.stages()[stage].start + elapsed
-  offset = machine.position(drop, now) - figure.anchor
+  offset = drop_pose(machine, drop, now).at - figure.anchor
   figure.pieces.map(piece => {
     pose = piece.pose(cue(machine, figure, now))
     (xy(offset.x * figure.facing, offset.y) - pose.at).turned(-pose.angle)
@@ -110,9 +110,10 @@ test "every mechanism is drawn where its drop is" (seed: u8, seconds: LoopSecond
       expect seen_by_pieces(machine, 4, drop, elapsed).any(at => at.distance(xy(15, 0)) < 0.01)
     }
 
-    // It rides the umbrella's canopy down, and the boot's toe reaches it as it leaves.
+    // It rides the umbrella's canopy down, and the boot's toe reaches it only as it leaves.
     expect seen_by_pieces(machine, 5, drop, 80)[0].length() < 0.01
     expect seen_by_pieces(machine, 6, drop, 620)[0].distance(xy(50, 6)) < 11.0
+    expect seen_by_pieces(machine, 6, drop, 600)[0].distance(xy(50, 6)) > 15.0
   }
 }
 
@@ -177,4 +178,46 @@ test "a cup's flap is shut whenever a drop is resting on it, even one that has q
   }
 
   expect queues > 0
+}
+
+test "a bucket is level as it takes its drop, and tipped as it lets go" (
+  seed: u8,
+  seconds: LoopSeconds,
+) {
+  machine = with_every_part(seed, seconds, :mist)
+  for stage in [0, 3] {
+    (figure, timing) = (part(machine, stage), machine.stages()[stage])
+    tilts = [400, timing.trip.delay - 1].map(elapsed => {
+      seen = seen_by_pieces(machine, stage, Drop { lap: 0, slot: 0 }, elapsed)
+      bucket = seen.find_where(at => at.length() < 0.01) else panic("no bucket has the drop")
+      figure.pieces[bucket].pose(cue(machine, figure, timing.start + elapsed)).angle.abs()
+    })
+
+    expect tilts[0] == 0.0 and tilts[1] > 70.0
+  }
+}
+
+test "the picture has every part and chute, and a cup just where a drop waits" (design: Design) {
+  machine = Machine(lay_out(design.parts, design.seed), design.loop_seconds, design.crowd)
+  drawn = figures(machine, design.crowd, design.seed)
+  for i, stage in machine.stages() {
+    expect drawn.has(part(machine, i)) and drawn.has(chute(machine, i))
+    expect drawn.has(waiting_cup(machine, i)) == (stage.remedy is :waiting_cup(_))
+  }
+}
+
+test "a thrown drop follows the dotted arc, and comes down tail up" (seed: u8) {
+  machine = with_every_part(seed, 4, :mist)
+  trails = backdrop.scaffolding(machine.layout).pieces[0].shapes[1]
+  dots = landmarks(line(trails.path.replace("h0.1", "")))
+  drop = Drop { lap: 0, slot: 0 }
+  for i, stage in machine.stages() {
+    released = stage.start + stage.trip.delay
+    for now in released + 60..released + machine.layout.routes[i].flight.duration by 40 {
+      expect dots.any(dot => dot.distance(drop_pose(machine, drop, now).at) < 0.01)
+    }
+
+    // It falls straight down into the next part, so its tail points straight up.
+    expect drop_pose(machine, drop, stage.end - 1).angle.abs() < 0.001
+  }
 }
