@@ -1,5 +1,6 @@
 import ./design { Handful }
-import ./geometry { Vector }
+import ./geometry { Vector, any_touch }
+import ./motion { drop_radius }
 
 // Everywhere that a drop can be on a route, whether its chute is straight, dipped or looped.
 fn points_on(route: Route) -> List<Vector> {
@@ -31,6 +32,15 @@ fn is_sound(kinds: [Kind], seed: Int) {
       // A boot or an umbrella sends a drop off from the very point where the last route ended.
       if point.distance(layout.stations[i].inlet) < 30.0 { continue }
       expect earlier.all(other => other.distance(point) > 20.0)
+    }
+
+    // It doesn't pass through the lift, or any part but the two that it joins.
+    expect points.all(
+      point => point.x * layout.stations[0].facing < lift.near_edge or i == 0 and point.y < 0.0
+    )
+    for j, other in layout.stations {
+      if j == i or j == i + 1 { continue }
+      expect not any_touch(points.map(center => Disc { center, radius: drop_radius }), other.room())
     }
 
     earlier.extend(points)
