@@ -63,8 +63,10 @@ pub fn cog(teeth: Int) -> Text {
 
 pub data Pose { at: Vector = origin, angle: F64 = 0.0, scale: F64 = 1.0 }
 
+// Whole turns are left out. A wheel's angle grows for ever, and a browser would round a large one
+// so coarsely that the wheel jerked.
 pub fn Pose.transform(self) -> Text {
-  "translate({pair(@at)}) rotate({number(@angle)}) scale({number(@scale)})"
+  "translate({pair(@at)}) rotate({number(@angle.floor_mod(360))}) scale({number(@scale)})"
 }
 
 // What a moving piece is told. `since_drop` is the time since a drop last got to its figure.

@@ -6,6 +6,7 @@ import ./machine { Machine }
 import ./cup
 import ./scene
 import ./station { Kind, Station }
+import ./svg_file { is_same_pose, read_pose }
 
 // No point of a piece is further than this from the point that it turns about.
 table reach(name: Str, piece: Int) -> F64 {
@@ -66,5 +67,18 @@ test "nothing in a whole picture jumps, even as one loop turns into the next" {
   machine = Machine(lay_out(Kind.all, seconds), seconds, crowd)
   for figure in scene.figures(machine, crowd, seconds) {
     never_jumps(figure, List.filled_by(seconds * 1000 + 10, now => scene.cue(machine, figure, now)))
+  }
+}
+
+// Chromium keeps a transform's angle in 32 bits.
+test "a browser can still tell each piece's angle after the machine has run for days or years" {
+  now = each(1, 7, 3650) * 86_400_000 + 123
+  machine = Machine(lay_out(Kind.all, 1), 7, :downpour)
+  for figure in scene.figures(machine, :downpour, 1) {
+    for piece in figure.pieces {
+      pose = piece.pose(scene.cue(machine, figure, now))
+      written = read_pose(pose.transform())
+      expect is_same_pose(Pose { ..written, angle: F64(F32(written.angle)) }, pose)
+    }
   }
 }

@@ -68,7 +68,9 @@ fn animation(element: Element, kind: Str, additive: Str) -> Animation {
 // Where a group is at each of these times after the file was opened.
 pub fn Element.poses(self, times: [Int]) -> List<Pose> {
   changes = @all("animateTransform")
-  if changes.is_empty() { return List.filled(times.size, read_pose(@attribute("transform"))) }
+  if changes.is_empty() {
+    return List.filled(times.size, read_pose(@attribute("transform")))
+  }
 
   expect changes.size == 3
   moved = animation(changes[0], "translate", "replace")
@@ -95,5 +97,7 @@ pub fn turn_between(one: Pose, other: Pose) -> F64 {
 
 // Poses are written to two decimal places.
 pub fn is_same_pose(one: Pose, other: Pose) -> Bool {
-  one.at.distance(other.at) < 0.011 and turn_between(one, other) < 0.011 and (one.scale - other.scale).abs() < 0.011
+  one.at.distance(other.at) < 0.011
+    and turn_between(one, other) < 0.011
+    and (one.scale - other.scale).abs() < 0.011
 }
