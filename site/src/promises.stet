@@ -34,9 +34,10 @@ pub proof fn drops_keep_apart(drizzle: Drizzle, one: Drop, other: Drop, now: Int
     (drizzle.place(one, now).elapsed - drizzle.place(other, now).elapsed).abs() >= 1000
   }
 
-  // They entered that far apart, and have kept pace since.
   circuit = drizzle.timetable.circuit_time()
   lead = drizzle.entry(other) - drizzle.entry(one)
+
+  // They entered that far apart, and have kept pace since.
   prove 1000 <= lead.abs() <= circuit - 1000
   wraps_at_most_once(now - drizzle.entry(other), lead, circuit)
 }
@@ -59,7 +60,7 @@ pub proof fn parts_hold_drops_for_their_delay(
   ages_with_the_clock(machine.drizzle, drop, taken, now)
 }
 
-// Nor does any other part that deals with a drop in one stroke.
+// A scoop holds one drop at a time, and so does any other part that passes it on in one stroke.
 pub proof fn no_scoop_holds_two_drops(
   machine: Machine,
   station: Size,
@@ -113,20 +114,12 @@ pub proof fn no_stroke_is_cut_short(drizzle: Drizzle, drop: Drop, began: Int, no
   require drizzle.has(drop) and began <= now < began + 1000
   claim drizzle.time_since(drizzle.age(drop, began), now) == now - began
 
+  // The last drop from any other slot passed earlier, by the gap between the two slots.
   (loop_time, own) = (drizzle.timetable.loop_time(), drizzle.rhythm[drop.slot])
   phase = drizzle.age(drop, began)
-  circuits = (began - drizzle.entry(drop)).floor_div(drizzle.timetable.circuit_time())
-  loops = circuits * drizzle.timetable.loops + drop.lap
-  prove began - phase - own == loops * loop_time
   prove every time in drizzle.rhythm {
     (now - phase - time).floor_mod(loop_time)
       == now - began + own - time + if time > own { loop_time } else { 0 }
-  } by {
-    if time > own {
-      ignores_periods(now - began + own - time + loop_time, loops - 1, loop_time)
-    } else {
-      ignores_periods(now - began + own - time, loops, loop_time)
-    }
   }
 }
 

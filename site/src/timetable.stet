@@ -94,6 +94,7 @@ pub fn Timetable.new(trips: [Trip], loop_seconds: LoopSeconds) -> Timetable {
   var spare = loops * loop_beats - needed
   var stages = List<Stage>(), start = 0
   for index, trip in trips {
+    // The stages that are left can always use up the spare beats.
     invariant 0 <= spare <= most_spare_beats * (trips.size - index)
     invariant start
       == (trips[..index].sum(beats_needed) + loops * loop_beats - needed - spare) * beat
