@@ -18,24 +18,38 @@ The design is kept in the address, so a link shares it and Back undoes a change.
 
 ## The rules
 
-These are proved of the timing, which is in whole milliseconds. They hold for every machine at every moment, short of the clock overflowing.
+### Proved
 
-- The circuit takes a whole number of loops. After one loop, each drop's place in the circuit has been taken by a drop from the same slot of the rhythm.
+These are about the timing, which is in whole milliseconds. They hold for every machine at every moment, short of the clock overflowing.
+
+- The circuit takes a whole number of loops, of the length that was asked for. After one loop, each drop's place in the circuit has been taken by a drop from the same slot of the rhythm.
 - The count of drops never changes. Each drop is listed once, is always somewhere in the circuit, and moves on through it without skipping.
-- No scoop holds two drops at once. Between one part's inlet and the next, drops are always at least a second apart.
-- Each part holds a drop for its own fixed delay, whatever the loop and the crowding.
-- Parts take drops on a half-second beat, and a drop arrives just as its part's stroke begins.
-- A drop that would be early loses exactly that much time. It gets a longer chute for less than 0.8 s, and otherwise a waiting cup, where it waits for less than 2.5 s. Drops may queue in a cup.
+- No scoop holds two drops at once, and nor does a seesaw, an umbrella or a boot. Any two drops are at least a second apart.
+- A part holds each drop from when it arrives until the part's fixed delay is up, and at no other time, whatever the loop and the crowding.
+- Parts take drops on a half-second beat. A stroke begins whenever a drop arrives, and only then, and it has a full second before the next.
+- A trip is timed by its own route: the arc, the straight chute and the fall. A drop is on its part, its arc and its chute in that order, for just the time that each was given, and then falls.
+- A drop that would be early loses exactly that much time. It gets a longer chute for less than 0.8 s, and otherwise a waiting cup, which holds it back for less than 2.5 s. Drops may queue in a cup.
 
-Turning those times into a picture is only tested, mostly on generated machines:
+The proofs stop at the geometry. They say which path a drop is on, but not where that path goes, how a chute's time follows from its length, how far along its chute a drop is, or how high it sits in a cup. They give the time since a drop reached any point of the circuit, but don't say that a part's drawing asks about the right point, or what it does with the answer. Nor do they say that a machine can always be built.
 
-- A layout is found, fits its print, and no part's route crosses another's. The search is bounded, and panics if it finds nothing, which no design that's been tried has made it do.
-- Drops don't jump or run into each other, and each rail, bowl, plank, bucket and blade is drawn where its drop is.
-- A chute really is longer by the time that it has to use up, and a cup opens for its drop.
+### Only tested
+
+Most of these are tried on generated machines.
+
+- A layout is found, has the chosen parts in order, closes its circuit and fits its print. No route crosses another, or passes through the lift or a part that it doesn't join. The search is bounded, and panics if it finds nothing, which no design that's been tried has made it do.
+- Drops don't jump or run into each other, and each dotted arc, rail, bowl, plank, bucket and blade is placed where its drop is. A bucket tips as it lets go.
+- No piece of a part, a cup or the scenery jumps. That's tried a millisecond at a time, for every spacing of drops, loop length and crowding. Angles stay small enough for a browser after years of running.
+- A chute really is longer by the time that it has to use up. A cup opens for its drop, and is shut whenever a drop rests on its flap.
 - Every moving piece, including the scenery, looks the same after one loop. So do the drops in a saved file.
+- A saved file shows what the page does. Its movement is played back against the machine's all through the loop. For one machine in each set of inks, its shapes, colors, poses and caption are compared with the page's in Chromium. It has a frame every 25 ms, and goes straight from one to the next.
+- A link goes on drawing the same machine, with the same name, layout, timing and scenery. design.tests has a record of 127 links, which mustn't be recorded again to suit a change. A new way of growing machines needs a new field in the link.
 - The controls, the caption and the timetable, which page tests read back.
 
-The notes and their times are tested, but nobody has listened to them. Full screen and zooming were only checked by eye.
+The notes and their times are tested, but nobody has listened to them. Full screen, zooming and the parts' artwork were only checked by eye.
+
+### Checked as it runs
+
+Each field of a link is checked as it's read, and one that can't be used gets its usual value.
 
 ## The code
 
@@ -50,5 +64,6 @@ It's all in site/src.
 | What's made from it | picture for the page, poster for the file, and tune for the sound |
 | State | design, workshop, player and chimes |
 | Controls | app, controls, parts_tray, toolbar and ledger |
+| For the tests | helpers reads the page back, and svg_file plays a saved file |
 
 The page uses Stet's look, icons, menus, tooltips, toasts, sortable, zoomable and data_table. It leaves extra/undo, since the browser's history does that job, and widgets/shortcuts, since it has no keys but its controls' own. The saved file is written as text, because `Html` doesn't accept an animation's values.
