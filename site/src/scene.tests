@@ -2,6 +2,7 @@ import ./geometry { Vector }
 import ./layout { lay_out }
 import ./motion { Track }
 import ./station { Kind }
+import ./svg_file { turn_between }
 import ./timetable { LoopSeconds }
 
 fn with_every_part(seed: Int, seconds: LoopSeconds, crowd: Crowd) -> Machine {
@@ -220,4 +221,10 @@ test "a thrown drop follows the dotted arc, and comes down tail up" (seed: u8) {
     // It falls straight down into the next part, so its tail points straight up.
     expect drop_pose(machine, drop, stage.end - 1).angle.abs() < 0.001
   }
+}
+
+test "a drop's tail doesn't flip round between two frames as the wheel starts to lift it" {
+  machine = Machine(lay_out([:scoop, :seesaw, :wheel], 5), 4, :shower)
+  drop = Drop { lap: 0, slot: 0 }
+  expect turn_between(drop_pose(machine, drop, 15_953), drop_pose(machine, drop, 15_970)) < 45.0
 }
