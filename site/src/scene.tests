@@ -228,3 +228,24 @@ test "a drop's tail doesn't flip round between two frames as the wheel starts to
   drop = Drop { lap: 0, slot: 0 }
   expect turn_between(drop_pose(machine, drop, 15_953), drop_pose(machine, drop, 15_970)) < 45.0
 }
+
+// One drop's journey covers them all. A screen's frames are 17 ms apart.
+test "all round the circuit, a drop's tail trails behind it and swings without a jump" (
+  design: Design,
+) {
+  machine = Machine(lay_out(design.parts, design.seed), design.loop_seconds, design.crowd)
+  poses = List.filled_by(machine.drizzle.timetable.circuit_time() + 100, now => {
+    drop_pose(machine, Drop { lap: 0, slot: 0 }, now)
+  })
+
+  for now in 100..poses.size {
+    pose = poses[now]
+    expect turn_between(poses[now - 1], pose) < 4.0 and turn_between(poses[now - 17], pose) < 45.0
+
+    // The tail is drawn pointing up, and has to lean away from a drop that's going across.
+    steps = [0, 25, 50, 75].map(ago => (poses[now - ago].at - poses[now - ago - 25].at).x)
+    tip = xy(0, -18).turned(pose.angle)
+    if steps.all(step => step > 2.5) { expect tip.x < -2.0 }
+    if steps.all(step => step < -2.5) { expect tip.x > 2.0 }
+  }
+}
