@@ -24,14 +24,14 @@ test "in the file, each drop ends the loop where another began it" {
 }
 
 // `poses` has the page's pose for every 5 ms of a loop.
-fn plays_like(group: Element, poses: [Pose], most_turn: F64) {
+fn plays_like(group: Element, poses: [Pose]) {
   expect is_same_pose(read_pose(group.attribute("transform")), poses[0])
   for i, played in group.poses(List.filled_by(poses.size, step => step * 5)) {
     if i % 5 == 0 { expect is_same_pose(played, poses[i]) }
 
     // Between frames a viewer cuts corners, but by less than half a drop's radius.
     if played.scale == 0.0 and poses[i].scale == 0.0 { continue }
-    expect played.at.distance(poses[i].at) < 5.0 and turn_between(played, poses[i]) < most_turn
+    expect played.at.distance(poses[i].at) < 5.0 and turn_between(played, poses[i]) < 15.0
   }
 }
 
@@ -49,12 +49,11 @@ test "every piece and drop in the file keeps step with the machine, all through 
     expect groups[i].children.size == figure.pieces.size
     cues = times.map(now => scene.cue(machine, figure, now))
     for j, piece in figure.pieces {
-      plays_like(groups[i].children[j], cues.map(cue => piece.pose(cue)), 15)
+      plays_like(groups[i].children[j], cues.map(cue => piece.pose(cue)))
     }
   }
 
-  // A drop's tail whips round as it starts to climb, so it may stray further.
   for i, drop in drops {
-    plays_like(groups[figures.size + i], times.map(now => scene.drop_pose(machine, drop, now)), 90)
+    plays_like(groups[figures.size + i], times.map(now => scene.drop_pose(machine, drop, now)))
   }
 }

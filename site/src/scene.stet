@@ -101,9 +101,11 @@ pub fn drop_shapes(drop: Drop) -> List<Shape> {
   ]
 }
 
-// A drop's tail trails behind it, and points up when it's at rest.
+// A drop's tail trails behind it, and points up when it's at rest. It aims at a point above where
+// the drop just was. That's higher than any bucket or chute lifts a drop in the time, or the drop
+// would pass through the point and its tail would flip.
 pub fn drop_pose(machine: Machine, drop: Drop, now: Int) -> Pose {
   at = machine.position(drop, now)
-  tail = machine.position(drop, now - 70) - at - xy(0, 9)
+  tail = machine.position(drop, now - 70) - at - xy(0, 20)
   Pose { at, angle: tail.angle() + 90.0 }
 }
