@@ -249,3 +249,19 @@ test "all round the circuit, a drop's tail trails behind it and swings without a
     if steps.all(step => step < -2.5) { expect tip.x > 2.0 }
   }
 }
+
+test "two drops that queue in a cup overlap the same way round in every loop" {
+  machine = Machine(lay_out([:scoop, :seesaw, :wheel], 5), 8, :downpour)
+  mug = waiting_cup(machine, 1)
+
+  // Their heights, from the one that's drawn first to the one that's drawn over it.
+  queues = [11_000, 19_000, 27_000].map(now => {
+    machine.drizzle.drops()
+      .map(drop => mug.anchor - drop_pose(machine, drop, now).at)
+      .filter(at => at.x == 0.0 and 40.0 < at.y < 70.0)
+      .map(at => at.y.round())
+  })
+
+  expect queues[0].sorted_by(height => height.to_int_clamped()) == [44.0, 64.0]
+  expect queues == [queues[0], queues[0], queues[0]]
+}
