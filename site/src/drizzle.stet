@@ -58,6 +58,12 @@ pub fn Drizzle.drops(self) -> List<Drop> {
     result.count(it => it == drop) == if @has(drop) { 1 } else { 0 }
   }
 
+  // They're drawn in this order. A loop later each place has a drop from the same slot, so if the
+  // order goes by slot, the same one of two that overlap is on top.
+  claim every later in 0..result.size {
+    every earlier in 0..later { result[earlier].slot <= result[later].slot }
+  }
+
   var drops = List<Drop>()
   for lap in 0..@timetable.loops {
     for slot in 0..@rhythm.size {

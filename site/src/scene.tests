@@ -265,3 +265,19 @@ test "two drops that queue in a cup overlap the same way round in every loop" {
   expect queues[0].sorted_by(height => height.to_int_clamped()) == [44.0, 64.0]
   expect queues == [queues[0], queues[0], queues[0]]
 }
+
+// A tail is 18 long, and reaches inside another drop's outline if their middles are under 27 apart.
+test "any two drops that overlap are drawn in the same order a loop later" (design: Design) {
+  machine = Machine(lay_out(design.parts, design.seed), design.loop_seconds, design.crowd)
+  drops = machine.drizzle.drops()
+  for now in 0..machine.loop_time() by 50 {
+    before = drops.map(drop => machine.position(drop, now))
+    after = drops.map(drop => machine.position(drop, now + machine.loop_time()))
+    for i, over in before {
+      for under in before[..i].filter(at => at.distance(over) < 27.0) {
+        order = [under, over].map(at => after.find(at) else panic("no drop has taken its place"))
+        expect order[0] < order[1]
+      }
+    }
+  }
+}
