@@ -65,9 +65,9 @@ pub fn Drizzle.drops(self) -> List<Drop> {
   }
 
   var drops = List<Drop>()
-  for lap in 0..@timetable.loops {
-    for slot in 0..@rhythm.size {
-      invariant drops.size == lap * @rhythm.size + slot and @lists_up_to(drops, lap, slot)
+  for slot in 0..@rhythm.size {
+    for lap in 0..@timetable.loops {
+      invariant drops.size == slot * @timetable.loops + lap and @lists_up_to(drops, lap, slot)
 
       drops.push(Drop { lap, slot })
     }
@@ -78,7 +78,7 @@ pub fn Drizzle.drops(self) -> List<Drop> {
 
 spec fn Drizzle.lists_up_to(self, drops: [Drop], lap: Int, slot: Int) -> Bool {
   every drop: Drop {
-    is_listed = @has(drop) and (drop.lap < lap or drop.lap == lap and drop.slot < slot)
+    is_listed = @has(drop) and (drop.slot < slot or drop.slot == slot and drop.lap < lap)
     drops.count(it => it == drop) == if is_listed { 1 } else { 0 }
   }
 }

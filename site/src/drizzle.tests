@@ -15,7 +15,7 @@ test "a bigger crowd puts more drops in each loop" {
 test "the circuit is already full when the clock starts" {
   drizzle = sample(:drizzle)
   expect drizzle.drops().map(drop => drizzle.age(drop, 100))
-    == [100, 10_100, 8100, 6100, 4100, 2100]
+    == [100, 8100, 4100, 10_100, 6100, 2100]
   expect drizzle.place(Drop { lap: 1, slot: 0 }, 100) == Place { stage: 2, elapsed: 2100 }
 }
 

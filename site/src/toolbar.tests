@@ -15,8 +15,8 @@ test "after one loop, and not before, the same drops fill the same places" {
     expect (drop_poses(tab).sorted() == start.sorted()) == (half_seconds == 8)
   }
 
-  // There are three drops in a loop, so each has moved up three places.
-  expect drop_poses(tab)[3..] == start[..start.size - 3]
+  // Each of the three slots has five drops, and each of those has moved up one place.
+  expect drop_poses(tab) == start.chunks(5).list().flat_map(slot => slot[4..] + slot[..4])
 }
 
 test "Pause stops the machine, and Play goes on from there" {
