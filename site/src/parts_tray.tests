@@ -51,6 +51,16 @@ test "a part can be moved, and a move that's given up changes nothing" {
   expect listed(tab) == ["1 Seesaw", "2 Bucket wheel", "3 Scoop"]
 }
 
+fn handle(position: Int) -> Text { css(".tiles > li:nth-child({position + 1}) > :first-child") }
+
+test "a part that's moved past another of its kind keeps the focus" {
+  tab = open_tab("/?parts=scoop-boot-scoop-wheel")
+  tab.press_in(handle(0), "space")
+  for key in ["right", "right", "right", "space"] { tab.press(key) }
+  expect listed(tab) == ["1 Boot", "2 Scoop", "3 Bucket wheel", "4 Scoop"]
+  expect tab.is_focused(handle(3))
+}
+
 test "new parts make the machine sprout again, and new timing doesn't" {
   tab = open_tab(small)
   tab.click("Pause")
