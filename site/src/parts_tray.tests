@@ -61,6 +61,26 @@ test "a part that's moved past another of its kind keeps the focus" {
   expect tab.is_focused(handle(3))
 }
 
+test "after any move by the keys, the parts are in their new order and the focus has gone along" {
+  set_time_limit(120s)
+  var names: List<Text> = ["Scoop", "Boot", "Scoop", "Scoop"]
+  tab = open_tab("/?parts=scoop-boot-scoop-scoop")
+  tab.click("Pause")
+  from = each(0..4)
+  for to in 0..4 {
+    tab.press_in(handle(from), "space")
+    for _ in 0..(to - from).abs() {
+      tab.press(if to > from { "right" } else { "left" })
+    }
+
+    tab.press("space")
+    moved = names.remove(from)
+    names.insert(to, moved)
+    expect listed(tab) == List.filled_by(4, i => "{i + 1} {names[i]}")
+    expect tab.is_focused(handle(to))
+  }
+}
+
 test "new parts make the machine sprout again, and new timing doesn't" {
   tab = open_tab(small)
   tab.click("Pause")
