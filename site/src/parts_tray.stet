@@ -8,14 +8,12 @@ import ./station { Kind }
 import ./timetable { seconds }
 import ./workshop
 
-// A tile's id says that it's, say, the second scoop. That stays the same when it's moved past
-// other kinds, so it keeps the focus.
 data Tile { id: Text, position: Size, kind: Kind }
 
-fn tiles(parts: [Kind]) -> List<Tile> {
+fn tiles(parts: [Kind], tags: [Int]) -> List<Tile> {
   List.filled_by(parts.size, position => {
     kind = parts[position]
-    Tile { id: "{kind.name}-{parts[..position].count(other => other == kind)}", position, kind }
+    Tile { id: "{kind.name}-{tags[position]}", position, kind }
   })
 }
 
@@ -56,6 +54,16 @@ view Shelf() {
 }
 
 view Tiles() {
+  // Two scoops are alike in a design, so each place has a tag that goes along when its tile is
+  // moved. That keeps the tile's id, and so its focus.
+  var tags = List.filled_by(most_parts, position => position)
+
+  fn move(from: Size, to: Size) {
+    tag = @tags.remove(from)
+    @tags.insert(to, tag)
+    workshop.move(from, to)
+  }
+
   <section>
     <header>
       <h2>"Your parts"</h2>
@@ -63,12 +71,12 @@ view Tiles() {
     </header>
     <Sortable
       class="tiles"
-      items={tiles(workshop.parts)}
+      items={tiles(workshop.parts, @tags)}
       id={tile => tile.id}
       name={tile => tile.kind.label}
       label="Parts"
       flow={:across}
-      on.move={workshop.move(value.from.index, value.to.index)}
+      on.move={move(value.from.index, value.to.index)}
     >
       view row(tile) {
         <menus.Menu
