@@ -118,6 +118,26 @@ test "every mechanism is drawn where its drop is" (seed: u8, seconds: LoopSecond
   }
 }
 
+test "a drop leaves the seesaw at the very end of the plank that's drawn" {
+  machine = with_every_part(1, 4, :mist)
+  plank = part(machine, 2).pieces[1].shapes.first_where(shape => shape.fill == Ink.glass)
+    else panic("the seesaw has no plank")
+  leaving = seen_by_pieces(machine, 2, Drop { lap: 0, slot: 0 }, 650)[1]
+  expect landmarks(plank).any(corner => corner.distance(leaving + xy(0, 10)) < 0.01)
+}
+
+// A pulley has to look the same after each beat, so it can only roughly keep pace with its chain.
+test "the lift's pulleys turn with the buckets that go round them" (seed: u8) {
+  machine = with_every_part(seed, 4, :mist)
+  for (pulley, from) in [(2, 700), (1, machine.stages()[0].trip.delay - 450)] {
+    seen = [from, from + 200, from + 400].map(elapsed => {
+      seen_by_pieces(machine, 0, Drop { lap: 0, slot: 0 }, elapsed)[pulley]
+    })
+
+    expect seen.all(at => (at.length() - 36.0).abs() < 0.1 and at.distance(seen[0]) < 8.0)
+  }
+}
+
 fn rail(figure: Figure) -> Track { Track(landmarks(figure.pieces[0].shapes[0])) }
 
 test "a drop that would be early gets a longer rail, or a cup that opens for it" (

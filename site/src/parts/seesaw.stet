@@ -1,5 +1,5 @@
 // A plank that tips as a drop rolls out along it, and is levelled again by a duck.
-import ../figure { Cue, Piece, Pose, line, rivet, solid, still }
+import ../figure { Cue, Piece, Pose, line, rivet, solid, still, through }
 import ../geometry { Vector, disc, origin, xy }
 import ../motion { ease, ramp }
 import ./mechanism { Mechanism }
@@ -28,8 +28,9 @@ fn carry(time: Int) -> Vector {
 }
 
 pub fn pieces() -> List<Piece> {
+  corners = [xy(-half_length, -5), xy(half_length, -5), xy(half_length, 5), xy(-half_length, 5)]
   plank = [
-    solid("M-88 -5H88V5H-88Z", :glass),
+    solid(through(corners) + "Z", :glass),
     solid("M-66 -5h22v10h-22ZM-22 -5h44v10h-44ZM44 -5h22v10h-22Z", :warm),
     rivet(origin),
   ]
