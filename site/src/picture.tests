@@ -1,6 +1,6 @@
-// The page and the saved file are drawn by different code, so these tests compare the two.
 import test_tabs { BrowserTab, css, open_tab }
-import ./helpers { drop_count }
+import ./helpers { drop_count, small }
+import ./layout { lay_out }
 import ./svg_file { Element, is_same_pose, read_pose }
 
 with test_tabs
@@ -30,6 +30,7 @@ fn has_same_attributes(tab: BrowserTab, shown: Str, saved: Element, names: [Str]
   }
 }
 
+// The page and the saved file are drawn by different code.
 test "the saved file shows just what the page does, in each set of inks" {
   set_time_limit(120s)
   (link, now) = each(
@@ -72,5 +73,17 @@ test "the saved file shows just what the page does, in each set of inks" {
   expect tab.texts(css(".name, .facts")) == caption.children.map(line => line.text)
   for i, shown in [".name", ".facts"] {
     has_same_attributes(tab, shown, caption.children[i], ["y", "font-size", "font-style"])
+  }
+}
+
+test "each part on the print has the number that the tray gives it" {
+  tab = open_tab(small)
+  expect tab.texts(css(".tile span")) == ["1 Scoop", "2 Seesaw", "3 Bucket wheel"]
+  expect tab.texts(css(".numbers text")) == ["1", "2", "3"]
+  stations = lay_out([:scoop, :seesaw, :wheel], 5).stations
+  for i, name in ["Scoop", "Seesaw", "Bucket wheel"] {
+    station = stations.first_where(it => it.label() == name) else panic("a part is missing")
+    badge = tab.attribute(css(".numbers > :nth-child({i + 1})"), "transform") else ""
+    expect read_pose(badge).at.distance(station.base()) < 0.01
   }
 }

@@ -1,4 +1,4 @@
-import test_tabs { css, open_blank_tab, open_tab, wait }
+import test_tabs { becomes_true, css, open_blank_tab, open_tab, wait }
 import ./helpers { drop_count, drop_poses, small }
 
 with test_tabs
@@ -52,12 +52,37 @@ test "slow motion runs at a quarter of the speed" {
   expect (tab.value("Moment in the loop").to_int() else -1) is 1950..=2050
 }
 
+test "a tab that's been hidden goes on from about where it was" {
+  tab = open_tab(small)
+  tab.set_frame_rate(10)
+  tab.type("Moment in the loop", "1000")
+  tab.click("Play")
+  wait(500ms)
+  tab.hide()
+  wait(62s)
+  tab.show()
+  wait(500ms)
+  expect (tab.value("Moment in the loop").to_int() else -1) is 1800..=2300
+}
+
 test "the print starts still for someone who prefers less motion" {
   tab = open_blank_tab()
   tab.set_reduced_motion(true)
   tab.visit(small)
   wait(1s)
   expect tab.texts(css("#moment")) == ["0.00 s"] and tab.is_visible("Play")
+}
+
+test "the print can fill the screen, and be zoomed there" {
+  tab = open_tab(small)
+  tab.click("Pause")
+  tab.click("Full screen")
+  expect becomes_true(5s, () => tab.count(css(".print:fullscreen")) == 1)
+  (screen, whole) = (tab.bounding_box(css(".print")), tab.bounding_box(css(".picture")))
+  expect (whole.height - screen.height).abs() < 1.0 and whole.width <= screen.width
+  tab.click("Zoom in")
+  wait(1s)
+  expect (tab.bounding_box(css(".picture")).height - 2.0 * whole.height).abs() < 1.0
 }
 
 test "the copied link is the machine's address" {
