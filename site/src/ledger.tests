@@ -1,4 +1,4 @@
-import test_tabs { BrowserTab, css, open_tab }
+import test_tabs { BrowserTab, css, open_tab, role }
 import ./helpers { drawn, small }
 
 with test_tabs
@@ -15,6 +15,15 @@ fn times(tab: BrowserTab, number: Int) -> List<Int> {
 test "the rows add up to whole loops, and each cup that's listed is drawn" {
   tab = open_tab(small)
   expect column(tab, 1) == ["Lift", "1. Scoop", "2. Seesaw", "3. Bucket wheel"]
+  expect tab.texts(role(:columnheader)) == [
+    "Part",
+    "Takes the drop at",
+    "Holds it for",
+    "Trip to the next part",
+    "Would be early by",
+    "So it gets",
+  ]
+
   var cups_seen = 0
   for length in [2, 5, 8] {
     tab.type("Loop length", "{length}")

@@ -29,6 +29,24 @@ test "parts can be added until the machine is full" {
   expect tab.is_disabled("Add Scoop") and tab.is_visible("The machine is full")
 }
 
+test "the shelf tells someone on the keyboard how long each part holds a drop" {
+  tab = open_tab(small)
+  tab.click("Pause")
+  tab.focus("Surprise me")
+  for tip in [
+    "Scoop: holds a drop for 0.50 s",
+    "Seesaw: holds a drop for 0.65 s",
+    "Bucket wheel: holds a drop for 2.15 s",
+    "Screw: holds a drop for 2.00 s",
+    "Umbrella: holds a drop for 0.16 s",
+    "Boot: holds a drop for 0.62 s",
+  ] {
+    tab.press("tab")
+    wait(500ms)
+    expect tab.texts(role(:tooltip)) == [tip]
+  }
+}
+
 test "parts can be removed until three are left" {
   tab = open_tab("/?parts=scoop-boot-scoop-wheel")
   tab.click("Part 3: Scoop")
