@@ -1,11 +1,14 @@
 import extra/zoomable { Zoomable }
 import widgets/toasts
 import widgets/tooltips
+import ./chimes { BrowserSpeaker, Speaker }
 import ./controls { Controls }
 import ./ledger { Ledger }
 import ./picture { Picture }
 import ./toolbar { Toolbar }
 import ./workshop
+
+with Speaker = BrowserSpeaker {}
 
 view Page() {
   <main>

@@ -22,15 +22,26 @@ task listen {
     _ = await Window.next_frame()
     for i, note in tune.notes(workshop.built.drizzle, heard_until, player.now) {
       // Notes that share a beat are strummed.
-      plink(note, 0.035 * F64(i))
+      Speaker.plink(note, 0.035 * F64(i))
     }
 
     heard_until = player.now
   }
 }
 
+// This is a port so that a test can listen.
+pub port Speaker {
+  plink(frequency: F64, seconds_from_now: F64)
+}
+
+pub data BrowserSpeaker {}
+
+pub BrowserSpeaker is Speaker {
+  fn plink(self, frequency: F64, seconds_from_now: F64) { drip(frequency, seconds_from_now) }
+}
+
 // The pitch slides up at the start, as a real drip's does.
-fn plink(frequency: F64, seconds_from_now: F64) {
+fn drip(frequency: F64, seconds_from_now: F64) {
   context = @audio else return
   start = context.current_time + seconds_from_now
   tone = OscillatorNode(context, type: :sine)
