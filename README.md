@@ -16,6 +16,14 @@ Pick some scoops, seesaws, bucket wheels, screws, umbrellas and boots, and the p
 
 The design is kept in the address, so a link shares it and Back undoes a change.
 
+## Questions for the owner
+
+The spec doesn't settle these.
+
+- **Should every step of Crowding add drops?** Drops are at least a second apart, so a loop of 2 seconds has 1, 1, 2 and 2, and one of 3 seconds has 1, 2, 3 and 3. Those steps add only scenery. Loops could start at 4 seconds instead, which would change the shorter ones' links.
+- **May a seesaw's duck overlap a waiting cup?** As the plank tips, the duck's head passes in front of a cup that hangs above it. A smaller duck would clear it.
+- **Should Back undo each key press on Loop length?** A run of presses is undone together, as a drag is, until the pointer is pressed or something else is chosen.
+
 ## The rules
 
 ### Proved
@@ -23,6 +31,7 @@ The design is kept in the address, so a link shares it and Back undoes a change.
 These are about the timing, which is in whole milliseconds. They hold for every machine at every moment, short of the clock overflowing.
 
 - The circuit takes a whole number of loops, of the length that was asked for. After one loop, each drop's place in the circuit has been taken by a drop from the same slot of the rhythm.
+- Drops are listed for drawing slot by slot, so of two from different slots, the same one is on top in every loop.
 - The count of drops never changes. Each drop is listed once, is always somewhere in the circuit, and moves on through it without skipping.
 - No scoop holds two drops at once, and nor does a seesaw, an umbrella or a boot. Any two drops are at least a second apart.
 - A part holds each drop from when it arrives until the part's fixed delay is up, and at no other time, whatever the loop and the crowding.
@@ -37,15 +46,16 @@ The proofs stop at the geometry. They say which path a drop is on, but not where
 Most of these are tried on generated machines.
 
 - A layout is found, has the chosen parts in order, closes its circuit and fits its print. No route crosses another, or passes through the lift or a part that it doesn't join. The search is bounded, and panics if it finds nothing, which no design that's been tried has made it do.
-- Drops don't jump or run into each other, and each dotted arc, rail, bowl, plank, bucket and blade is placed where its drop is. A bucket tips as it lets go.
+- Drops don't jump or run into each other, and each dotted arc, rail, bowl, plank, bucket and blade is placed where its drop is. A bucket tips as it lets go, a drop leaves the plank at its end, and the lift's pulleys turn with its chain.
+- A drop's tail trails behind it, and turns by less than 45 degrees from one frame to the next.
 - No piece of a part, a cup or the scenery jumps. That's tried a millisecond at a time, for every spacing of drops, loop length and crowding. Angles stay small enough for a browser after years of running.
 - A chute really is longer by the time that it has to use up. A cup opens for its drop, and is shut whenever a drop rests on its flap.
-- Every moving piece, including the scenery, looks the same after one loop. So do the drops in a saved file.
+- Every moving piece, including the scenery, looks the same after one loop. So do the drops in a saved file. Two drops that overlap do so the same way round in every loop.
 - A saved file shows what the page does. Its movement is played back against the machine's all through the loop. For one machine in each set of inks, its shapes, colors, poses and caption are compared with the page's in Chromium. It has a frame every 25 ms, and goes straight from one to the next.
 - A link goes on drawing the same machine, with the same name, layout, timing and scenery. design.tests has a record of 127 links, which mustn't be recorded again to suit a change. A new way of growing machines needs a new field in the link.
-- The controls, the caption and the timetable, which page tests read back.
+- The controls, the caption, the parts' numbers and the timetable, which page tests read back. A part that's moved by the keys keeps the focus, and a hidden tab goes on from about where it was.
 
-The notes and their times are tested, but nobody has listened to them. Full screen, zooming and the parts' artwork were only checked by eye.
+The notes, their times and the page's calls to play them are tested, but nobody has listened to them. Pinching hasn't been tried, and the rest of the parts' artwork was only checked by eye.
 
 ### Checked as it runs
 

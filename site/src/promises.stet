@@ -3,8 +3,7 @@ import ./drizzle { Drizzle, Drop }
 import ./machine { Machine }
 import ./timetable { Place }
 
-// After one loop, each drop's place has been taken by the next one in its slot, which looks the
-// same.
+// After one loop, each drop's place has been taken by the next one in its slot.
 pub proof fn loops_perfectly(drizzle: Drizzle, drop: Drop, heir: Drop, now: Int, later: Int) {
   require drizzle.has(drop) and later == now + drizzle.timetable.loop_time()
   require heir.slot == drop.slot and heir.lap == (drop.lap + 1) % drizzle.timetable.loops
@@ -89,8 +88,8 @@ pub proof fn parts_meet_their_drops(drizzle: Drizzle, drop: Drop, now: Int) {
   prove now - drizzle.age(drop, now) - drizzle.rhythm[drop.slot] == loops * timetable.loop_time()
 }
 
-// Nothing swings at thin air. When the latest stroke of a part or a cup began, a drop was just
-// reaching it. `phase` is how far round the circuit it stands.
+// When the latest stroke of a part or a cup began, a drop was just reaching it. `phase` is how far
+// round the circuit it stands. Buckets and blades have no strokes, and go round even when empty.
 pub proof fn every_stroke_has_a_drop(drizzle: Drizzle, phase: Int, began: Int, now: Int) {
   require 0 <= phase < drizzle.timetable.circuit_time()
   require began == now - drizzle.time_since(phase, now)
