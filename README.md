@@ -31,7 +31,7 @@ The spec doesn't settle these.
 These are about the timing, which is in whole milliseconds. They hold for every machine at every moment, short of the clock overflowing.
 
 - The circuit takes a whole number of loops, of the length that was asked for. After one loop, each drop's place in the circuit has been taken by a drop from the same slot of the rhythm.
-- Drops are listed for drawing slot by slot, so of two from different slots, the same one is on top in every loop.
+- The drops are listed slot by slot, so two from different slots come in the same order as the two that take their places. That they're drawn in that order is only tested.
 - The count of drops never changes. Each drop is listed once, is always somewhere in the circuit, and moves on through it without skipping.
 - No scoop holds two drops at once, and nor does a seesaw, an umbrella or a boot. Any two drops are at least a second apart.
 - A part holds each drop from when it arrives until the part's fixed delay is up, and at no other time, whatever the loop and the crowding.
