@@ -12,17 +12,39 @@ Pick some scoops, seesaws, bucket wheels, screws, umbrellas and boots, and the p
 - **Parts.** A machine has 3 to 12, and a lift that takes the drops back up. Press a part's tile to swap or remove it, or drag the dots in its corner to move it. Any of those regrows the machine. Regrow lays the same parts out another way.
 - **Loop length** is 2 to 8 seconds. The parts stay where they are, while chutes grow dips and loops, and cups come and go. The first drop of each loop has its own color.
 - **Crowding** sets how many drops each loop has, up to one a second, and how many gears, clouds and tulips fill the gaps.
-- **Under the print,** you can pause, slide through the loop, slow it down, turn on sound, or save an SVG file that keeps moving when it's opened in a browser. Pinch or double-click the print to zoom.
+- **Shape** regrows the machine to suit a print of another shape, and keeps its parts, number, name, loop length, crowding and inks. Every other control keeps the shape, including Surprise me.
+- **Under the print,** you can pause, slide through the loop, slow it down, turn on sound, or save the print. Save print gives an SVG file that keeps moving when it's opened in a browser, and Save GIF gives a loop to post. Pinch or double-click the print to zoom.
+- **The timetable** lists a waiting cup on the row of the trip that it lengthens, and names the part that it hangs over.
 
 The design is kept in the address, so a link shares it and Back undoes a change.
 
-## Questions for the owner
+### Shapes
 
-The spec doesn't settle these.
+| Shape | Ratio | Its GIF, in pixels | In a link | A saved file's name ends in |
+|-|-|-|-|-|
+| Classic | 6:5 | 780 × 650 | nothing | nothing |
+| Square | 1:1 | 720 × 720 | `shape=square` | `-square` |
+| Tall | 9:16 | 540 × 960 | `shape=tall` | `-tall` |
+| Wide | 16:9 | 960 × 540 | `shape=wide` | `-wide` |
 
-- **Should every step of Crowding add drops?** Drops are at least a second apart, so a loop of 2 seconds has 1, 1, 2 and 2, and one of 3 seconds has 1, 2, 3 and 3. Those steps add only scenery. Loops could start at 4 seconds instead, which would change the shorter ones' links.
-- **May a seesaw's duck overlap a waiting cup?** As the plank tips, the duck's head passes in front of a cup that hangs above it. A smaller duck would clear it.
-- **Should Back undo each key press on Loop length?** A run of presses is undone together, as a drag is, until the pointer is pressed or something else is chosen.
+A link whose shape is missing or can't be read is Classic. The landscape fills every shape, and the caption fits it. Except in Classic, no cloud is wider than a seesaw's plank.
+
+Some machines, such as twelve seesaws in Wide, can't fill every shape. They only fit it, with landscape in the room that's left.
+
+### The GIF
+
+- It holds one loop in frames of 40 ms, from 0.00 s until 40 ms before the loop ends, and repeats for ever without a seam.
+- It shows the whole print with its caption, and without the parts' numbers. Pause, the slider, slow motion, zoom and the window's size make no difference to it.
+- Flat areas have exactly their ink's color, edges are smooth, and nothing that stands still flickers.
+- It's under 10 MB, and takes under 30 seconds to make. Meanwhile the page shows progress and offers Cancel, and the controls go on working.
+- It's of the design as it was when the button was pressed, and one is made at a time.
+- Cancel saves nothing. If the browser can't make the file, the page says so and saves nothing. After either, the button works again.
+
+### Settled by the owner
+
+- **In a short loop, some steps of Crowding add only scenery.** Drops are at least a second apart, so a loop of 2 seconds has 1, 1, 2 and 2, and one of 3 seconds has 1, 2, 3 and 3.
+- **A seesaw's duck may pass in front of a waiting cup** that hangs above it.
+- **Back undoes a run of presses on Loop length together,** as it does a drag. The run lasts until the pointer is pressed or something else is chosen.
 
 ## The rules
 
