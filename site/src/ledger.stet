@@ -10,25 +10,33 @@ pub Row is fields.Fields
 
 fn rows(machine: Machine) -> List<Row> {
   List.filled_by(machine.stages().size, i => {
-    (stage, label) = (machine.stages()[i], machine.layout.stations[i].label())
+    (stage, next) = (machine.stages()[i], (i + 1) % machine.stages().size)
     Row {
-      part: if i == 0 { label } else { "{i}. {label}" },
+      part: part_name(machine, i),
       takes: exact(stage.start),
       holds: exact(stage.trip.delay),
       travels: exact(stage.trip.travel),
       early: exact(stage.remedy.time()),
-      remedy: describe(stage.remedy),
+      remedy: describe(stage.remedy, if next == 0 { "the lift" } else { part_name(machine, next) }),
     }
   })
+}
+
+fn part_name(machine: Machine, station: Size) -> Text {
+  label = machine.layout.stations[station].label()
+  if station == 0 { label } else { "{station}. {label}" }
 }
 
 // Nothing is rounded, so each row adds up.
 fn exact(time: Int) -> Text { "{time / 1000}.{(time % 1000).zero_pad(3)} s" }
 
-table describe(remedy: Remedy) -> Str {
-  :on_time         => "Nothing"
-  :longer_chute(_) => "A longer chute"
-  :waiting_cup(_)  => "A waiting cup"
+// A cup is at the end of a row's trip, so it hangs over the next row's part.
+fn describe(remedy: Remedy, next_part: Str) -> Text {
+  match remedy {
+    :on_time => "Nothing"
+    :longer_chute(_) => "A longer chute"
+    :waiting_cup(_) => "A waiting cup over {next_part}"
+  }
 }
 
 fn time_column(field: Str, label: Str) -> data_table.Column {

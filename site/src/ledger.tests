@@ -24,6 +24,7 @@ test "the rows add up to whole loops, and each cup that's listed is drawn" {
     "So it gets",
   ]
 
+  next_parts = ["1. Scoop", "2. Seesaw", "3. Bucket wheel", "the lift"]
   var cups_seen = 0
   for length in [2, 5, 8] {
     tab.type("Loop length", "{length}")
@@ -34,7 +35,7 @@ test "the rows add up to whole loops, and each cup that's listed is drawn" {
     for i, remedy in column(tab, 6) {
       expect takes[i] == clock and clock % 500 == 0
       expect (remedy == "A longer chute") == (0 < early[i] < 800)
-      expect (remedy == "A waiting cup") == (early[i] >= 800)
+      expect (remedy == "A waiting cup over {next_parts[i]}") == (early[i] >= 800)
       clock += holds[i] + travels[i] + early[i]
     }
 
@@ -47,4 +48,12 @@ test "the rows add up to whole loops, and each cup that's listed is drawn" {
   }
 
   expect cups_seen > 0
+}
+
+test "a cup's row names the part that it hangs over" {
+  tab = open_tab(small)
+  expect column(tab, 6)
+    == ["A longer chute", "A waiting cup over 2. Seesaw", "A longer chute", "A longer chute"]
+  tab.visit("/?parts=scoop-seesaw-wheel&loop=6&no=5")
+  expect column(tab, 6).last() == "A waiting cup over the lift"
 }
