@@ -64,7 +64,7 @@ test "nor does the shortest lift, or a tall one" {
 
 test "nothing in a whole picture jumps, even as one loop turns into the next" {
   (seconds, crowd) = (each(2..=8), Crowd.all[each(0..Crowd.all.size)])
-  machine = Machine(lay_out(Kind.all, seconds), seconds, crowd)
+  machine = Machine(lay_out(Kind.all, seconds, :classic), seconds, crowd)
   for figure in scene.figures(machine, crowd, seconds) {
     never_jumps(figure, List.filled_by(seconds * 1000 + 10, now => scene.cue(machine, figure, now)))
   }
@@ -73,7 +73,7 @@ test "nothing in a whole picture jumps, even as one loop turns into the next" {
 // Chromium keeps a transform's angle in 32 bits.
 test "a browser can still tell each piece's angle after the machine has run for days or years" {
   now = each(1, 7, 3650) * 86_400_000 + 123
-  machine = Machine(lay_out(Kind.all, 1), 7, :downpour)
+  machine = Machine(lay_out(Kind.all, 1, :classic), 7, :downpour)
   for figure in scene.figures(machine, :downpour, 1) {
     for piece in figure.pieces {
       pose = piece.pose(scene.cue(machine, figure, now))

@@ -1,7 +1,10 @@
-// Ways for page tests to read the picture back.
+// What several files' tests share, which is mostly ways to read the picture back.
 import test_tabs { BrowserTab, css }
+import ./print_shape { PrintShape }
 
 pub const small = "/?parts=scoop-seesaw-wheel&loop=4&crowd=shower&inks=fairground&no=5"
+
+pub fn each_shape() -> PrintShape { PrintShape.all[each(0..PrintShape.all.size)] }
 
 pub fn drawn(tab: BrowserTab, name: Str) -> Int { tab.count(css(".picture [data-name='{name}']")) }
 pub fn drop_count(tab: BrowserTab) -> Int { tab.count(css(".picture .drop")) }

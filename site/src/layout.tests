@@ -1,5 +1,6 @@
 import ./design { Handful }
 import ./geometry { Vector, any_touch }
+import ./helpers { each_shape }
 import ./motion { drop_radius }
 
 // Everywhere that a drop can be on a route, whether its chute is straight, dipped or looped.
@@ -13,8 +14,8 @@ fn points_on(route: Route) -> List<Vector> {
   points + List.filled_by(5, i => route.fall().at(i * 70))
 }
 
-fn is_sound(kinds: [Kind], seed: Int) {
-  layout = lay_out(kinds, seed)
+fn is_sound(kinds: [Kind], seed: Int, shape: PrintShape) {
+  layout = lay_out(kinds, seed, shape)
   expect layout.stations[0].kind is none and layout.routes.size == layout.stations.size
   expect layout.stations[1..].filter_map(station => station.kind) == kinds
 
@@ -51,15 +52,49 @@ test "any handful makes a closed circuit that fits its print and never crosses i
   kinds: Handful,
   seed: u16,
 ) {
-  is_sound(kinds, seed)
+  for shape in PrintShape.all { is_sound(kinds, seed, shape) }
 }
 
 test "so do the fewest and the most of each kind" {
-  is_sound(List.filled(each(fewest_parts, most_parts), Kind.all[each(0..Kind.all.size)]), 1)
+  kinds = List.filled(each(fewest_parts, most_parts), Kind.all[each(0..Kind.all.size)])
+  is_sound(kinds, 1, each_shape())
+}
+
+test "so do twelve seesaws, twelve screws and three boots at No. 3" {
+  (count, kind) = each((12, Kind.seesaw), (12, Kind.screw), (3, Kind.boot))
+  is_sound(List.filled(count, kind), 3, each_shape())
+}
+
+test "a print has its shape's ratio" {
+  (shape, across, down) = each(
+    (PrintShape.classic, 6.0, 5.0),
+    (PrintShape.square, 1.0, 1.0),
+    (PrintShape.tall, 9.0, 16.0),
+    (PrintShape.wide, 16.0, 9.0),
+  )
+  frame = lay_out([:scoop, :seesaw, :wheel], 5, shape).frame
+  expect (frame.width / frame.height - across / down).abs() < 0.000001
+}
+
+// This measures only where drops go and parts stand, which is less than is drawn.
+test "the opening parts span two thirds of each new shape, across and above the caption" {
+  shape = each(PrintShape.square, :tall, :wide)
+  layout = lay_out([:scoop, :wheel, :seesaw, :screw, :umbrella, :boot], each(1..=20), shape)
+  points = layout.stations.flat_map(station => [station.inlet, station.outlet(), station.base()])
+    + layout.routes.map(route => route.chute().head)
+  used = bounds(points.map(center => Disc { center, radius: 0 }))
+  expect used.width >= layout.frame.width * 2.0 / 3.0
+  expect used.height >= (layout.ground() - layout.frame.top) * 2.0 / 3.0
 }
 
 test "a seed always grows the same layout, and another seed grows another" {
   kinds: List<Kind> = [:scoop, :seesaw, :wheel]
-  expect lay_out(kinds, 7) == lay_out(kinds, 7)
-  expect lay_out(kinds, 7) != lay_out(kinds, 8)
+  shape = each_shape()
+  expect lay_out(kinds, 7, shape) == lay_out(kinds, 7, shape)
+  expect lay_out(kinds, 7, shape) != lay_out(kinds, 8, shape)
+}
+
+test "each shape grows its own circuit, and doesn't just frame another's" {
+  routes = PrintShape.all.map(shape => lay_out(Kind.all, 5, shape).routes)
+  expect routes.all(one => routes.count(other => other == one) == 1)
 }

@@ -1,5 +1,6 @@
 import ./design { Handful }
 import ./layout { lay_out }
+import ./print_shape { PrintShape }
 import ./station { Kind }
 
 // Each drop repeats the one before it in its slot, so one loop of them all covers every journey.
@@ -22,19 +23,21 @@ test "no drop jumps, or runs into another" (
   seed: u16,
   seconds: LoopSeconds,
   crowd: Crowd,
+  shape: PrintShape,
 ) {
-  runs_smoothly(Machine(lay_out(kinds, seed), seconds, crowd))
+  runs_smoothly(Machine(lay_out(kinds, seed, shape), seconds, crowd))
 }
 
 test "two drops don't meet where a looped chute crosses itself" {
-  runs_smoothly(Machine(lay_out(List.filled(6, Kind.scoop), 0), 3, :shower))
+  runs_smoothly(Machine(lay_out(List.filled(6, Kind.scoop), 0, :classic), 3, :shower))
 }
 
 test "a drop is at a part's inlet when it's taken, and at its outlet after the delay" (
   kinds: Handful,
   seconds: LoopSeconds,
+  shape: PrintShape,
 ) {
-  machine = Machine(lay_out(kinds, 1), seconds, :downpour)
+  machine = Machine(lay_out(kinds, 1, shape), seconds, :downpour)
   drop = Drop { lap: 0, slot: 0 }
   for i, station in machine.layout.stations {
     (taken, delay) = (machine.stages()[i].start, station.mechanism.delay)

@@ -80,7 +80,7 @@ test "each part on the print has the number that the tray gives it" {
   tab = open_tab(small)
   expect tab.texts(css(".tile span")) == ["1 Scoop", "2 Seesaw", "3 Bucket wheel"]
   expect tab.texts(css(".numbers text")) == ["1", "2", "3"]
-  stations = lay_out([:scoop, :seesaw, :wheel], 5).stations
+  stations = lay_out([:scoop, :seesaw, :wheel], 5, :classic).stations
   for i, name in ["Scoop", "Seesaw", "Bucket wheel"] {
     station = stations.first_where(it => it.label() == name) else panic("a part is missing")
     badge = tab.attribute(css(".numbers > :nth-child({i + 1})"), "transform") else ""

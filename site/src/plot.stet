@@ -14,7 +14,9 @@ const branches_kept = 14
 const offshoots_per_branch = 80
 
 // The lift's inlet is at an x of 0, and the plot stretches away from it in the direction `side`.
-pub data Plot { width: F64, side: F64 }
+// No chute is gentler than `slope`. `spread` is the height that it's worth losing to get one unit
+// further from the lift.
+pub data Plot { width: F64, side: F64, slope: F64, spread: F64 }
 
 // A way that a branch might go on, which hasn't been checked yet.
 data Offshoot { branch: Size, route: Route, facing: F64, cost: F64 }
@@ -60,13 +62,13 @@ fn Offshoot.patch(self) -> (Int, Int, Bool) {
 fn Plot.propose(self, index: Size, parent: Branch, edit rng: Rng) -> Offshoot {
   flight = parent.newest().throw(rng.below(520))
   span = shortest_chute + rng.float().powi(2) * @width * 0.2
-  route = route_to(flight, flight.to.x + span * either_way(edit rng), 0.08 + 0.06 * rng.float())
+  route = route_to(flight, flight.to.x + span * either_way(edit rng), @slope + 0.06 * rng.float())
   facing = either_way(edit rng)
 
   // A part that faces back will have to throw its drop under its own chute.
   turning = if facing == route.chute().heading() { 0.0 } else { 30.0 }
   reach = max(parent.reach(), route.inlet.x.abs())
-  cost = route.inlet.y + turning - 0.25 * reach + 60.0 * rng.float()
+  cost = route.inlet.y + turning - @spread * reach + 60.0 * rng.float()
   Offshoot { branch: index, route, facing, cost }
 }
 
@@ -95,7 +97,7 @@ fn Plot.encloses(self, disc: Disc) -> Bool {
 fn Plot.close(self, open: Branch) -> Branch? {
   for extra_time in 0..600 by 75 {
     flight = open.newest().throw(extra_time)
-    route = route_to(flight, 0, 0.08)
+    route = route_to(flight, 0, @slope)
     if flight.to.x * @side < shortest_chute or route.inlet.y < 200.0 { continue }
     if open.joined(route, Station.lift(route.inlet, -@side)) is some(closed) { return closed }
   }

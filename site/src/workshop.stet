@@ -15,7 +15,7 @@ pub live chosen = design.from_link(name => router.query(name) else "")
 // The layout is slow to find, so it follows only these two.
 pub live parts = @chosen.parts
 live seed = @chosen.seed
-live grown = lay_out(@parts, @seed)
+live grown = lay_out(@parts, @seed, :classic)
 pub live layout_key = "{@seed} {@parts.map(kind => kind.name).join(" ")}"
 
 pub live built = Machine(@grown, @chosen.loop_seconds, @chosen.crowd)

@@ -1,0 +1,17 @@
+// The shapes that a print comes in. The landscape and the caption are drawn on a sheet, which is
+// scaled to cover the print whatever the size of the machine.
+pub table PrintShape | label: Str | sheet_width: F64 | sheet_height: F64 {
+  classic            | "Classic"  | 1200             | 1000
+  square             | "Square"   | 1000             | 1000
+  tall               | "Tall"     | 720              | 1280
+  wide               | "Wide"     | 1280             | 720
+}
+
+// The caption's band runs along the foot of every sheet.
+const band_height = 90.0
+
+// How many times as wide as it's tall.
+pub fn PrintShape.ratio(self) -> F64 { @sheet_width / @sheet_height }
+
+// How far down the sheet the band begins.
+pub fn PrintShape.ground(self) -> F64 { @sheet_height - band_height }
