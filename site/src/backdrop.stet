@@ -1,36 +1,58 @@
 // What stands still behind the machine. It's printed faintly, so that it seems further away.
-import ./figure { Figure, Shape, circle, line, still, through, tint }
+import ./figure { Figure, Shape, circle, line, number, pair, still, through, tint }
 import ./geometry { Vector, xy }
 import ./layout { Layout }
 import ./motion { Flight }
+import ./print_shape { PrintShape }
 
-// The landscape is drawn on a sheet of 1200 by 1000, whatever the size of the machine.
+// Places the shape's sheet over the print. The sheet's origin is the middle of its top edge.
 pub fn sheet(layout: Layout) -> Figure {
   Figure {
     name: "Landscape",
     pieces: [],
     anchor: layout.frame.point(0.5, 0),
-    scale: layout.frame.height / 1000.0,
+    scale: layout.frame.height / layout.shape.sheet_height,
   }
 }
 
+// A saved file isn't cropped to its frame, so all of this has to stay on the sheet.
 pub fn landscape(layout: Layout) -> Figure {
-  var shapes: List<Shape> = [
-    tint("M-600 0H600V1000H-600Z", :paper),
-    tint(circle(xy(-130, 430), 330), :wash),
-  ]
-  for stripe in 0..7 {
-    shapes.push(line("M-480 {520 + 36 * stripe}H220", ink: :paper, width: F64(3 + 3 * stripe)))
-  }
-
-  shapes.push(tint("M-600 830Q-420 720 -200 835Q-20 770 150 840Q400 700 600 800V920H-600Z", :hills))
+  shapes =
+    [tint(sheet_below(layout.shape, 0), :paper)][..] + sun(layout.shape) + [hills(layout.shape)]
 
   // The sun is on the other side from the lift.
   Figure { ..sheet(layout), pieces: [still(shapes)], facing: layout.stations[0].facing }
 }
 
+fn sheet_below(shape: PrintShape, top: F64) -> Text {
+  half = number(shape.sheet_width / 2.0)
+  "M-{half} {number(top)}H{half}V{number(shape.sheet_height)}H-{half}Z"
+}
+
+// The sun and the hills are measured as on Classic's sheet, which is 1200 wide and has its ground
+// at 910.
+fn sun(shape: PrintShape) -> List<Shape> {
+  center = xy(-130.0 * shape.sheet_width / 1200.0, 430.0 * shape.ground() / 910.0)
+  scale = min(shape.sheet_width, shape.sheet_height) / 1000.0
+  [tint(circle(center, 330.0 * scale), :wash)] + List.filled_by(7, stripe => {
+    start = center + xy(-350, F64(90 + 36 * stripe)) * scale
+    path = "M{pair(start)}H{number(start.x + 700.0 * scale)}"
+    line(path, ink: :paper, width: (F64(3 + 3 * stripe) * scale).round_to(2))
+  })
+}
+
+fn hills(shape: PrintShape) -> Shape {
+  skyline = [
+    (-600, 830), (-420, 720), (-200, 835), (-20, 770), (150, 840), (400, 700), (600, 800),
+  ].map(((x, y)) => pair(xy(F64(x) * shape.sheet_width / 1200.0, F64(y - 910) + shape.ground())))
+  slopes = skyline[1..].chunks(2).list().map(curve => "Q{curve.join(" ")}").join("")
+  foot = "V{number(shape.ground() + 10.0)}H{number(-shape.sheet_width / 2.0)}Z"
+  tint("M{skyline[0]}{slopes}{foot}", :hills)
+}
+
 pub fn ground(layout: Layout) -> Figure {
-  shapes = [tint("M-600 910H600V1000H-600Z", :ground), line("M-600 910H600")]
+  (top, half) = (layout.shape.ground(), number(layout.shape.sheet_width / 2.0))
+  shapes = [tint(sheet_below(layout.shape, top), :ground), line("M-{half} {number(top)}H{half}")]
   Figure { ..sheet(layout), pieces: [still(shapes)] }
 }
 

@@ -47,6 +47,8 @@ pub fn Frame.point(self, across: F64, down: F64) -> Vector {
   xy(@left + @width * across, @top + @height * down)
 }
 
+pub fn Frame.shorter_side(self) -> F64 { min(@width, @height) }
+
 pub fn Frame.overlaps(self, other: Frame) -> Bool {
   other.left - @width < @left < other.left + other.width
     and other.top - @height < @top < other.top + other.height

@@ -42,7 +42,7 @@ pub view Picture(design: Design, machine: Machine, figures: [Figure]) {
       font-family={scene.typeface}
       text-anchor="middle"
     >
-      for line in scene.caption(design, machine) key line.y {
+      for i, line in scene.caption(design, machine) key i {
         <text class={line.name} y={line.y} font-size={line.size} font-style={line.style}>
           {line.text}
         </text>

@@ -29,15 +29,16 @@ pub fn figures(machine: Machine, crowd: Crowd, seed: Int) -> List<Figure> {
 }
 
 // A line of text, placed on the backdrop's sheet.
-pub data Lettering { name: Literal, text: Text, y: Int, size: Int, style: Literal }
+pub data Lettering { name: Literal, text: Text, y: F64, size: Int, style: Literal }
 
 pub fn caption(design: Design, machine: Machine) -> List<Lettering> {
+  ground = machine.layout.shape.ground()
   [
-    Lettering { name: "name", text: design.title(), y: 953, size: 30, style: "italic" },
+    Lettering { name: "name", text: design.title(), y: ground + 43.0, size: 30, style: "italic" },
     Lettering {
       name: "facts",
       text: facts(machine, design.seed),
-      y: 981,
+      y: ground + 71.0,
       size: 18,
       style: "normal",
     },

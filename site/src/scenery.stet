@@ -19,7 +19,7 @@ table added_by(crowd: Crowd) -> List<Trimming> {
 pub fn scatter(layout: Layout, crowd: Crowd, seed: Int) -> List<Figure> {
   var rng = random.new(seed), taken = copy layout.room, figures = List<Figure>()
   for trimming in Crowd.all[..crowd.quarters].flat_map(added_by) {
-    scale = (layout.frame.height / 1400.0).sqrt() * (0.8 + 0.4 * rng.float())
+    scale = usual_scale(layout) * (0.8 + 0.4 * rng.float())
     gap = find_gap(layout, trimming, trimming.radius * scale, taken, edit rng) else continue
     taken.push(gap)
     figures.push(Figure {
@@ -35,6 +35,19 @@ pub fn scatter(layout: Layout, crowd: Crowd, seed: Int) -> List<Figure> {
   figures
 }
 
+// Trimmings grow with the print, but stop before a cloud can be as wide as a seesaw's plank.
+// Classic's links are older than that rule.
+fn usual_scale(layout: Layout) -> F64 {
+  scale = (layout.frame.shorter_side() / 1400.0).sqrt()
+  if layout.shape == :classic { scale } else { min(scale, 1.0) }
+}
+
+// A narrow print's towers stand close to its sides. Classic's links are older than this rule too.
+fn sticks_out(layout: Layout, gap: Disc) -> Bool {
+  off_center = (gap.center.x - layout.frame.point(0.5, 0).x).abs()
+  layout.shape != :classic and off_center + gap.radius > layout.frame.width / 2.0
+}
+
 fn find_gap(
   layout: Layout,
   trimming: Trimming,
@@ -44,7 +57,7 @@ fn find_gap(
 ) -> Disc? {
   for _ in 0..40 {
     gap = Disc { center: spot(layout, trimming, radius, edit rng), radius }
-    if not taken.any(other => other.touches(gap)) { return gap }
+    if not sticks_out(layout, gap) and not taken.any(other => other.touches(gap)) { return gap }
   }
 
   none
@@ -52,7 +65,7 @@ fn find_gap(
 
 // Machinery is bolted to a tower, flowers grow on the ground, and the rest floats.
 fn spot(layout: Layout, trimming: Trimming, radius: F64, edit rng: Rng) -> Vector {
-  margin = radius / layout.frame.height
+  margin = radius / layout.frame.shorter_side()
   in_the_sky =
     layout.frame.point(margin + (1.0 - 2.0 * margin) * rng.float(), margin + 0.62 * rng.float())
   lowest = layout.ground() - radius
