@@ -34,19 +34,23 @@ main {
 
 .easel { grid-area: easel; display: grid; gap: 0.75rem }
 
+/* Every shape has the same easel, so that choosing one doesn't move the controls. */
 .print {
+  --tallest: max(27.3rem, 100dvh - 7.75rem);
+  width: min(100%, var(--tallest) * var(--ratio) + 1.25rem);
+  margin-inline: auto;
   padding: 0.625rem;
   background: var(--mat);
   box-shadow: 0 1px 2px #0003, 0 12px 28px -10px #0005;
 }
 
-.print:fullscreen { display: grid; grid-template-columns: min(100vw, 120vh); place-content: center; padding: 0; background: #111218 }
+.print:fullscreen { display: grid; grid-template-columns: min(100vw, 100vh * var(--ratio)); place-content: center; padding: 0; background: #111218 }
 
 /* The zoom buttons keep out of the picture until they're wanted. */
 .print button { transition: opacity 0.2s }
 .print:not(:hover, :focus-within) button, .print:fullscreen button:not(:hover, :focus-visible) { opacity: 0 }
 
-.picture { display: block; width: 100%; height: auto; aspect-ratio: 1.2 }
+.picture { display: block; width: 100%; height: auto; aspect-ratio: var(--ratio) }
 
 .numbers { font: 700 19px var(--font-sans); text-anchor: middle; opacity: 0; transition: opacity 0.2s }
 main:has(.tiles:hover, .tiles :focus-visible, .tile[aria-expanded=true], .ledger:hover) .numbers { opacity: 1 }
@@ -71,7 +75,7 @@ main:has(.tiles:hover, .tiles :focus-visible, .tile[aria-expanded=true], .ledger
 .scrubber input { flex: 1; width: 0 }
 .scrubber span { font-size: 0.8125rem; font-variant-numeric: tabular-nums; color: var(--muted-foreground) }
 
-.controls { grid-area: controls; display: grid; gap: 1.25rem }
+.controls { grid-area: controls; display: grid; gap: 0.875rem }
 .controls input[type=range] { width: 100% }
 .controls .segmented { display: flex; width: 100%; background: #8882 }
 .controls .segmented button { flex: 1 }
@@ -138,13 +142,24 @@ button:enabled:hover > .thumbnail, [aria-expanded=true] > .thumbnail { border-co
   }
 
   .easel { display: contents }
-  .print { padding: 0.25rem }
+  .print { --tallest: max(32rem, 100dvh - 7.75rem); padding: 0.25rem }
   .toolbar { justify-content: center }
   .ledger { padding: 0.75rem }
 }
 
-/* On an upright phone, the print stays in view while the controls scroll under it. */
+/* On an upright phone, the print stays in view while the controls scroll under it. A square or
+   tall one leaves them about half of the screen. */
 @media (width < 56rem) and (aspect-ratio < 2 / 3) {
   html { scroll-padding-top: 85vw }
-  .print { position: sticky; top: 0; z-index: 5 }
+  html:has([data-shape=square], [data-shape=tall]) { scroll-padding-top: calc(max(85vw, 50dvh) + 1rem) }
+
+  .print {
+    position: sticky;
+    top: 0;
+    z-index: 5;
+    display: grid;
+    grid-template-columns: min(100%, max(85vw, 50dvh) * var(--ratio));
+    justify-content: center;
+    width: 100%;
+  }
 }

@@ -11,7 +11,7 @@ import ./workshop
 with Speaker = BrowserSpeaker {}
 
 view Page() {
-  <main>
+  <main data-shape={workshop.shape.name} style.--ratio={workshop.shape.ratio()}>
     <hgroup class="masthead">
       <h1><small>"The Endless "</small>"Drizzle Machine"</h1>
       <p>"Pick some parts. They’ll pass the same drops round for ever, and never miss."</p>

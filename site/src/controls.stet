@@ -2,6 +2,7 @@ import icons { Icon }
 import ./drizzle { Crowd }
 import ./inks { Ink, Palette }
 import ./parts_tray { PartsTray }
+import ./print_shape { PrintShape }
 import ./workshop
 
 pub view Controls() {
@@ -22,6 +23,7 @@ pub view Controls() {
     <LoopLength/>
     <Crowding/>
     <Inks/>
+    <Shapes/>
   </div>
 }
 
@@ -93,4 +95,20 @@ view Swatch(palette: Palette) {
       />
     }
   </svg>
+}
+
+view Shapes() {
+  <section>
+    <header>
+      <h2>"Shape"</h2>
+      <p id="shape-note">{workshop.shape.proportions}</p>
+    </header>
+    <div class="segmented" role="group" aria-label="Shape">
+      for shape in PrintShape.all {
+        <button aria-pressed={shape == workshop.shape} on.click={workshop.set_shape(shape)}>
+          {shape.label}
+        </button>
+      }
+    </div>
+  </section>
 }

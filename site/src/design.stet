@@ -3,6 +3,7 @@ import random
 import ./drizzle { Crowd }
 import ./inks { Palette }
 import ./layout { fewest_parts, most_parts }
+import ./print_shape { PrintShape }
 import ./station { Kind }
 import ./timetable { LoopSeconds }
 
@@ -17,10 +18,11 @@ pub data Design {
   crowd: Crowd = :shower,
   palette: Palette = :fairground,
   seed: Seed = 5,
+  shape: PrintShape = :classic,
 }
 
 // Parts are drawn from a bag with two of each kind, so that no one kind takes over.
-pub fn surprise(seed: Seed) -> Design {
+pub fn surprise(seed: Seed, shape: PrintShape) -> Design {
   var rng = random.new(seed)
   count = 4 + rng.below(6)
   Design {
@@ -29,12 +31,17 @@ pub fn surprise(seed: Seed) -> Design {
     crowd: Crowd.all[1 + rng.below(3)],
     palette: Palette.all[rng.below(Palette.all.size)],
     seed,
+    shape,
   }
 }
 
 pub fn Design.link(self) -> Href {
   parts = @parts.map(kind => kind.name).join("-")
-  "?parts={parts}&loop={@loop_seconds}&crowd={@crowd.name}&inks={@palette.name}&no={@seed}"
+  if @shape == :classic {
+    "?parts={parts}&loop={@loop_seconds}&crowd={@crowd.name}&inks={@palette.name}&no={@seed}"
+  } else {
+    "?parts={parts}&loop={@loop_seconds}&crowd={@crowd.name}&inks={@palette.name}&no={@seed}&shape={@shape.name}"
+  }
 }
 
 // `field` looks a name up in an address. That may have been cut short or typed by hand, so whatever
@@ -48,6 +55,7 @@ pub fn from_link(field: fn(Str) -> Text) -> Design {
     crowd: Crowd.from_name(field("crowd")) else usual.crowd,
     palette: Palette.from_name(field("inks")) else usual.palette,
     seed: Seed.of(field("no").to_int() else 0) else usual.seed,
+    shape: PrintShape.from_name(field("shape")) else usual.shape,
   }
 }
 
@@ -70,4 +78,9 @@ pub fn Design.title(self) -> Text {
   var number: Int = @seed
   for kind in @parts { number = number * 6 + Int(kind) }
   "The {tempers[number % tempers.size]} {waters[number % waters.size]} {trades[number % trades.size]}"
+}
+
+pub fn Design.file_name(self, extension: Str) -> Text {
+  ending = if @shape == :classic { "" } else { "-{@shape.name}" }
+  "{@title().lower_ascii().replace(" ", "-")}{ending}.{extension}"
 }

@@ -31,13 +31,16 @@ fn has_same_attributes(tab: BrowserTab, shown: Str, saved: Element, names: [Str]
 }
 
 // The page and the saved file are drawn by different code.
-test "the saved file shows just what the page does, in each set of inks" {
+test "the saved file shows just what the page does, in each set of inks and each shape" {
   set_time_limit(120s)
   (link, now) = each(
     ("/?parts=scoop-seesaw-wheel&loop=4&crowd=shower&inks=midnight&no=5", 250),
     ("/?parts=screw-umbrella-boot&loop=2&crowd=downpour&inks=blueprint&no=77", 1150),
     ("/?parts=boot-scoop-screw&loop=8&crowd=drizzle&inks=sherbet&no=9999", 7950),
     ("/?parts=wheel-umbrella-seesaw&loop=3&crowd=mist&inks=fairground&no=1", 1600),
+    ("/?parts=scoop-screw-boot&loop=2&crowd=drizzle&inks=sherbet&no=2&shape=square", 500),
+    ("/?parts=scoop-seesaw-wheel&loop=2&crowd=mist&inks=midnight&no=5&shape=tall", 1000),
+    ("/?parts=umbrella-boot-wheel&loop=3&crowd=mist&inks=blueprint&no=8&shape=wide", 2950),
   )
   tab = open_tab(link)
   tab.type("Moment in the loop", "{now}")

@@ -11,8 +11,6 @@ import ./scene
 // The viewer fills in the movement between frames.
 const frame_time = 25
 
-pub fn file_name(design: Design) -> Text { "{design.title().lower_ascii().replace(" ", "-")}.svg" }
-
 pub fn svg(design: Design, machine: Machine) -> Text {
   times = List.filled_by(machine.loop_time() / frame_time + 1, frame => frame * frame_time)
   figures = scene.figures(machine, design.crowd, design.seed)

@@ -5,7 +5,7 @@ expect unwound([350.0, 10.0, 355.0, -20.0]) == [350.0, 370.0, 355.0, 340.0]
 
 test "in the file, each drop ends the loop where another began it" {
   chosen = Design { loop_seconds: 3 }
-  built = Machine(lay_out(chosen.parts, chosen.seed, :classic), 3, chosen.crowd)
+  built = Machine(lay_out(chosen.parts, chosen.seed, chosen.shape), 3, chosen.crowd)
   text = svg(chosen, built)
   expect text.split_text("dur=\"").list()[1..].all(rest => rest.starts_with("3000ms"))
 
@@ -38,7 +38,8 @@ fn plays_like(group: Element, poses: [Pose]) {
 test "every piece and drop in the file keeps step with the machine, all through the loop" (
   design: Design,
 ) {
-  machine = Machine(lay_out(design.parts, design.seed, :classic), design.loop_seconds, design.crowd)
+  machine =
+    Machine(lay_out(design.parts, design.seed, design.shape), design.loop_seconds, design.crowd)
   (figures, drops) = (scene.figures(machine, design.crowd, design.seed), machine.drizzle.drops())
   times = List.filled_by(design.loop_seconds * 200, step => step * 5)
 

@@ -31,7 +31,7 @@ action copy_link() {
 
 fn save_print() {
   print = poster.svg(workshop.chosen, workshop.built)
-  Files.download(File([print], poster.file_name(workshop.chosen), type: "image/svg+xml"))
+  Files.download(File([print], workshop.chosen.file_name("svg"), type: "image/svg+xml"))
 }
 
 pub view Toolbar() {

@@ -6,17 +6,19 @@ import ./drizzle { Crowd }
 import ./inks { Palette }
 import ./layout { lay_out }
 import ./machine { Machine }
+import ./print_shape { PrintShape }
 import ./scene
 import ./station { Kind }
 import ./timetable { LoopSeconds }
 
 pub live chosen = design.from_link(name => router.query(name) else "")
 
-// The layout is slow to find, so it follows only these two.
+// The layout is slow to find, so it follows only these three.
 pub live parts = @chosen.parts
 live seed = @chosen.seed
-live grown = lay_out(@parts, @seed, :classic)
-pub live layout_key = "{@seed} {@parts.map(kind => kind.name).join(" ")}"
+pub live shape = @chosen.shape
+live grown = lay_out(@parts, @seed, @shape)
+pub live layout_key = "{@seed} {@shape.name} {@parts.map(kind => kind.name).join(" ")}"
 
 pub live built = Machine(@grown, @chosen.loop_seconds, @chosen.crowd)
 pub live figures = scene.figures(@built, @chosen.crowd, @seed)
@@ -52,9 +54,10 @@ pub fn set_loop(loop_seconds: LoopSeconds) {
 
 pub fn set_crowd(crowd: Crowd) { choose(Design { ..@chosen, crowd }) }
 pub fn set_palette(palette: Palette) { choose(Design { ..@chosen, palette }) }
+pub fn set_shape(shape: PrintShape) { choose(Design { ..@chosen, shape }) }
 
 pub fn regrow() { choose(Design { ..@chosen, seed: another_seed() }) }
 
-pub fn surprise() { choose(design.surprise(another_seed())) }
+pub fn surprise() { choose(design.surprise(another_seed(), @shape)) }
 
 fn another_seed() -> Seed { (@seed + Random.below(seed_count - 1)) % seed_count + 1 }

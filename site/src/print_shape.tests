@@ -1,0 +1,134 @@
+// Choosing a shape on the page.
+import test_tabs { BoundingBox, BrowserTab, becomes_true, css, open_tab, wait }
+import ./helpers { each_shape, frame, small }
+import ./svg_file
+
+with test_tabs
+
+table ratio_of(shape: PrintShape) -> F64 {
+  :classic => 6.0 / 5.0
+  :square  => 1.0
+  :tall    => 9.0 / 16.0
+  :wide    => 16.0 / 9.0
+}
+
+fn has_ratio(view_box: Str, shape: PrintShape) -> Bool {
+  [_, _, width, height] =
+    view_box.words().list().filter_map(word => word.to_float()) else panic("not a view box")
+  (width / height - ratio_of(shape)).abs() < 0.001
+}
+
+fn shows(tab: BrowserTab, shape: PrintShape) -> Bool {
+  box = tab.bounding_box(css(".picture"))
+  has_ratio(frame(tab) else "", shape)
+    and (box.width / box.height - ratio_of(shape)).abs() < 0.001
+    and tab.texts(css("[aria-label=Shape] [aria-pressed=true]")) == [shape.label]
+}
+
+fn is_inside(inner: BoundingBox, outer: BoundingBox, margin: F64 = 0.0) -> Bool {
+  outer.x + margin <= inner.x
+    and inner.x + inner.width + margin <= outer.x + outer.width
+    and outer.y <= inner.y
+    and inner.y + inner.height <= outer.y + outer.height
+}
+
+test "a shape is added to the link and changes nothing else there, and Classic takes it out" {
+  link = "/?parts=boot-screw-wheel&loop=7&crowd=mist&inks=sherbet&no=77"
+  tab = open_tab(link)
+  (name, first) = (tab.texts(css(".name")), frame(tab))
+  for (shape, field, note) in [
+    (PrintShape.square, "&shape=square", "1:1"),
+    (PrintShape.tall, "&shape=tall", "9:16"),
+    (PrintShape.wide, "&shape=wide", "16:9"),
+    (PrintShape.classic, "", "6:5"),
+  ] {
+    tab.click(shape.label)
+    expect tab.address() == link + field and shows(tab, shape)
+    expect tab.texts(css(".name")) == name and tab.texts(css("#shape-note")) == [note]
+  }
+
+  expect frame(tab) == first
+}
+
+test "an unreadable shape is Classic, a surprise keeps the shape, and Back undoes both" {
+  tab = open_tab("/?parts=scoop-seesaw-wheel&loop=4&crowd=mist&inks=midnight&no=5&shape=round")
+  expect shows(tab, :classic) and frame(tab) == "-184.3 -168.0 1142.9 952.4"
+  expect tab.has_text(css("#total"), "takes 20.000 s")
+  row = tab.texts(css("tbody tr", showing: "1. Scoop"))
+  expect row.size == 1 and row[0].ends_with("A waiting cup over 2. Seesaw")
+
+  tab.click("Wide")
+  expect shows(tab, :wide) and tab.texts(css(".name")) == ["The Patented Trickle Escort"]
+  tab.click("Surprise me")
+  expect shows(tab, :wide)
+  tab.back()
+  tab.back()
+  expect shows(tab, :classic) and frame(tab) == "-184.3 -168.0 1142.9 952.4"
+}
+
+test "every other control keeps the shape" {
+  tab = open_tab("{small}&shape=tall")
+  tab.click("Pause")
+  tab.type("Loop length", "6")
+  for control in ["Regrow", "Add Boot", "Part 1: Scoop", "Remove", "Mist", "Midnight"] {
+    tab.click(control)
+    expect tab.address().ends_with("&shape=tall") and shows(tab, :tall)
+  }
+}
+
+test "a saved print has the shape, and says so in its name" {
+  (shape, name) = each(
+    (PrintShape.classic, "the-patented-trickle-escort.svg"),
+    (PrintShape.square, "the-patented-trickle-escort-square.svg"),
+    (PrintShape.tall, "the-patented-trickle-escort-tall.svg"),
+    (PrintShape.wide, "the-patented-trickle-escort-wide.svg"),
+  )
+  tab = open_tab(
+    "/?parts=scoop-seesaw-wheel&loop=2&crowd=downpour&inks=midnight&no=5&shape={shape.name}"
+  )
+  tab.click("Save print")
+  [file] = tab.downloads() else panic("there should be one file")
+  expect file.name == name and has_ratio(svg_file.parse(file.text()).attribute("viewBox"), shape)
+}
+
+test "full screen and zoom follow the shape" {
+  shape = each_shape()
+  tab = open_tab("{small}&shape={shape.name}")
+  tab.click("Pause")
+  tab.click("Full screen")
+  expect becomes_true(5s, () => tab.count(css(".print:fullscreen")) == 1)
+  (screen, whole) = (tab.bounding_box(css(".print")), tab.bounding_box(css(".picture")))
+  spare = min(screen.width - whole.width, screen.height - whole.height)
+  expect shows(tab, shape) and spare.abs() < 1.0
+  tab.click("Zoom in")
+  wait(1s)
+  expect (tab.bounding_box(css(".picture")).height - 2.0 * whole.height).abs() < 1.0
+}
+
+// No name is longer than this machine's.
+test "the caption fits its band, with a margin at each side" {
+  shape = each_shape()
+  tab = open_tab("/?parts=boot-boot-boot&loop=8&crowd=downpour&no=9920&shape={shape.name}")
+  expect tab.texts(css(".name")) == ["The Improbable Raindrop Persuader"]
+  band = tab.bounding_box(css(".picture > :nth-child(3) path:first-child"))
+  for line in tab.bounding_boxes(css(".name, .facts")) {
+    expect is_inside(line, band, margin: band.width / 20.0)
+  }
+}
+
+test "in a window of 1280 by 800, the print, its buttons and the shapes show without scrolling" {
+  tab = open_tab("/?shape={each_shape().name}")
+  for box in tab.bounding_boxes(css(".print, .toolbar button, [aria-label=Shape]")) {
+    expect is_inside(box, BoundingBox { x: 0, y: 0, width: 1280, height: 800 })
+  }
+}
+
+test "on a phone nothing overflows, and the print leaves room for the controls" {
+  shape = each_shape()
+  tab = open_tab("/?shape={shape.name}")
+  tab.resize(390, 800)
+  expect not tab.overflows_horizontally(css("html")) and shows(tab, shape)
+  expect tab.bounding_box(css(".print")).height < 420.0
+  tab.click("Save print")
+  expect tab.downloads().size == 1
+}
