@@ -66,6 +66,16 @@ test "an unreadable shape is Classic, a surprise keeps the shape, and Back undoe
   expect shows(tab, :classic) and frame(tab) == "-184.3 -168.0 1142.9 952.4"
 }
 
+// These were recorded with design.tests' links, so the browser's arithmetic agrees with those.
+test "a link with a shape draws the machine that it first did" {
+  tab = open_tab("/?shape=square")
+  expect frame(tab) == "-205.6 -144.1 1562.4 1562.4"
+  tab.visit("/?shape=tall")
+  expect frame(tab) == "-204.1 -141.8 1091.5 1940.5"
+  tab.visit("/?shape=wide")
+  expect frame(tab) == "-216.7 -159.0 2224.5 1251.3"
+}
+
 test "every other control keeps the shape" {
   tab = open_tab("{small}&shape=tall")
   tab.click("Pause")
