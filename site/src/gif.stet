@@ -1,0 +1,73 @@
+// Writes a GIF that repeats for ever. Each frame holds only the pixels that differ from the frame
+// before, which keeps the file small.
+import ./lzw
+
+// In milliseconds. A GIF counts in hundredths of a second.
+pub const frame_time = 40
+
+pub data Color { red: u8, green: u8, blue: u8 }
+
+// A pixel is a position in the file's table of colors. The table's last position means that the
+// pixel stays as it was.
+const unchanged: u8 = 255
+pub type Pixel = u8 where it < 255
+pub type Colors = List<Color> where 1 <= it.size <= 255
+
+// `shown` is what a viewer shows after the frames so far.
+pub type Gif { width: u16, height: u16, shown: List<u8>, bytes: List<u8> }
+
+pub fn Gif.new(width: u16, height: u16, colors: Colors) -> Gif {
+  var bytes = concat(["GIF89a"])
+  bytes.put_le16(width)
+  bytes.put_le16(height)
+
+  // One table of 256 colors serves every frame. The first is the background, and pixels are square.
+  bytes.extend([0xf7, 0, 0])
+  for color in colors { bytes.extend([color.red, color.green, color.blue]) }
+  bytes.grow_by(3 * (256 - colors.size), 0)
+
+  // A count of 0 repeats means for ever.
+  bytes.extend([0x21, 0xff, 11])
+  bytes.extend("NETSCAPE2.0")
+  bytes.extend([3, 1, 0, 0, 0])
+  Gif { width, height, shown: List.filled(Int(width) * height, unchanged), bytes }
+}
+
+// The pixels go row by row, from the top left.
+pub fn Gif.add_frame(edit self, take pixels: List<Pixel>) {
+  require pixels.size == @shown.size
+
+  // The frame stays on show under the next, and lets the last show through where it's unchanged.
+  @bytes.extend([0x21, 0xf9, 4, 0b101])
+  @bytes.put_le16(frame_time / 10)
+  @bytes.extend([unchanged, 0])
+
+  // It covers the whole picture.
+  @bytes.extend([0x2c, 0, 0, 0, 0])
+  @bytes.put_le16(@width)
+  @bytes.put_le16(@height)
+  @bytes.extend([0, lzw.pixel_bits])
+  for block in lzw.compress(changes(@shown, pixels)).chunks(255) {
+    @bytes.push(u8(block.size))
+    @bytes.extend(block)
+  }
+
+  @bytes.push(0)
+  @shown = pixels
+}
+
+pub fn Gif.file(self) -> List<u8> { @bytes + [0x3b] }
+
+fn changes(before: [u8], after: [Pixel]) -> List<u8> {
+  require before.size == after.size
+
+  // Laid over the frame before, these give the new frame exactly, and repaint nothing needlessly.
+  claim result.size == after.size
+  claim every i in 0..after.size {
+    after[i] == if result[i] == unchanged { before[i] } else { result[i] }
+  }
+
+  claim every i in 0..after.size { (result[i] == unchanged) == (before[i] == after[i]) }
+
+  List.filled_by(after.size, i => if after[i] == before[i] { unchanged } else { after[i] })
+}
