@@ -1,17 +1,20 @@
 // Writes a GIF that repeats for ever. Each frame holds only the pixels that differ from the frame
 // before, which keeps the file small.
-import ./lzw
+import ./lzw { Symbol }
 
 // In milliseconds. A GIF counts in hundredths of a second.
 pub const frame_time = 40
 
 pub data Color { red: u8, green: u8, blue: u8 }
 
+// With twice as many, the busiest loop that's been found takes 9 MB, which is too near the limit.
+pub const most_colors = 63
+
 // A pixel is a position in the file's table of colors. The table's last position means that the
 // pixel stays as it was.
-const unchanged: u8 = 255
-pub type Pixel = u8 where it < 255
-pub type Colors = List<Color> where 1 <= it.size <= 255
+const unchanged: Symbol = 63
+pub type Pixel = u8 where it < most_colors
+pub type Colors = List<Color> where 1 <= it.size <= most_colors
 
 // `shown` is what a viewer shows after the frames so far.
 pub type Gif { width: u16, height: u16, shown: List<u8>, bytes: List<u8> }
@@ -21,16 +24,16 @@ pub fn Gif.new(width: u16, height: u16, colors: Colors) -> Gif {
   bytes.put_le16(width)
   bytes.put_le16(height)
 
-  // One table of 256 colors serves every frame. The first is the background, and pixels are square.
-  bytes.extend([0xf7, 0, 0])
+  // One table of 64 colors serves every frame. The first is the background, and pixels are square.
+  bytes.extend([0xf5, 0, 0])
   for color in colors { bytes.extend([color.red, color.green, color.blue]) }
-  bytes.grow_by(3 * (256 - colors.size), 0)
+  bytes.grow_by(3 * (64 - colors.size), 0)
 
   // A count of 0 repeats means for ever.
   bytes.extend([0x21, 0xff, 11])
   bytes.extend("NETSCAPE2.0")
   bytes.extend([3, 1, 0, 0, 0])
-  Gif { width, height, shown: List.filled(Int(width) * height, unchanged), bytes }
+  Gif { width, height, shown: List.filled(Int(width) * height, u8(unchanged)), bytes }
 }
 
 // The pixels go row by row, from the top left.
@@ -58,7 +61,7 @@ pub fn Gif.add_frame(edit self, take pixels: List<Pixel>) {
 
 pub fn Gif.file(self) -> List<u8> { @bytes + [0x3b] }
 
-fn changes(before: [u8], after: [Pixel]) -> List<u8> {
+fn changes(before: [u8], after: [Pixel]) -> List<Symbol> {
   require before.size == after.size
 
   // Laid over the frame before, these give the new frame exactly, and repaint nothing needlessly.
@@ -69,5 +72,10 @@ fn changes(before: [u8], after: [Pixel]) -> List<u8> {
 
   claim every i in 0..after.size { (result[i] == unchanged) == (before[i] == after[i]) }
 
-  List.filled_by(after.size, i => if after[i] == before[i] { unchanged } else { after[i] })
+  var changed: List<Symbol> = List.filled(after.size, unchanged)
+  for i, pixel in after {
+    if pixel != before[i] { changed[i] = pixel }
+  }
+
+  changed
 }

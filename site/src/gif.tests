@@ -13,8 +13,8 @@ test "a file has its size and colors, and repeats for ever" {
 // There are few colors, so that pixels often stay as they were, or go back to what they were.
 test "each frame is shown exactly, for 40 ms" (frames: List<[Bool; 6]>) {
   pictures: List<List<Pixel>> =
-    frames.map(frame => List.filled_by(6, i => if frame[i] { Pixel(254) } else { 0 }))
-  var gif = Gif(3, 2, List.filled(255, flag[0]))
+    frames.map(frame => List.filled_by(6, i => if frame[i] { Pixel(62) } else { 0 }))
+  var gif = Gif(3, 2, List.filled(63, flag[0]))
   for picture in pictures { gif.add_frame(picture) }
   movie = play(gif.file())
   expect movie.frames.size == pictures.size
@@ -22,11 +22,11 @@ test "each frame is shown exactly, for 40 ms" (frames: List<[Bool; 6]>) {
 }
 
 test "a frame that takes many blocks is shown exactly, and costs little to show again" {
-  picture: List<Pixel> = List.filled_by(10_000, i => Pixel(i * i / 7 % 255))
-  var gif = Gif(100, 100, List.filled(255, flag[0]))
+  picture: List<Pixel> = List.filled_by(10_000, i => Pixel(i * i / 7 % 63))
+  var gif = Gif(100, 100, List.filled(63, flag[0]))
   gif.add_frame(picture)
   first_size = gif.file().size
   gif.add_frame(picture)
-  expect first_size > 3000 and gif.file().size - first_size < 200
+  expect first_size > 1500 and gif.file().size - first_size < 200
   expect play(gif.file()).frames.all(frame => frame.pixels == picture)
 }

@@ -1,5 +1,5 @@
-// Reads a GIF back, and plays it as a viewer would. It shares no code with gif.stet or lzw.stet, and
-// panics at anything that's malformed, or that viewers might play in different ways.
+// Reads a GIF back, and plays it as a viewer would. It shares no code with gif.stet or lzw.stet,
+// and panics at anything that's malformed, or that viewers might play in different ways.
 
 // `pixels` is all that's on show, as positions in the table of colors.
 pub data Still { duration: Int, pixels: List<u8> }
@@ -42,9 +42,10 @@ pub fn play(file: [u8]) -> Movie {
   (width, height) = (reader.word(), reader.word())
   flags = reader.next(3)[0]
   if flags < 0x80 { panic("there's no table of colors") }
-  colors = reader.next(3 * (2 << Int(flags & 7))).chunks(3).list().map(rgb => {
-    "#" + rgb.map(level => Int(level).hex(2)).join("")
-  })
+  colors = reader.next(3 * (2 << Int(flags & 7)))
+    .chunks(3)
+    .list()
+    .map(rgb => { "#" + rgb.map(level => Int(level).hex(2)).join("") })
 
   var movie = Movie { width, height, colors, repeats_for_ever: false, frames: [] }
   var shown = List<u8>()
@@ -55,10 +56,15 @@ pub fn play(file: [u8]) -> Movie {
       continue
     }
 
-    if label != 0xf9 or body.size != 4 or body[0] != 0b101 { panic("a frame isn't laid over the last") }
+    if label != 0xf9 or body.size != 4 or body[0] != 0b101 {
+      panic("a frame isn't laid over the last")
+    }
+
     if reader.byte() != 0x2c { panic("a delay has no picture") }
-    place = [reader.word(), reader.word(), reader.word(), reader.word(), reader.byte(), reader.byte()]
-    if place != [0, 0, width, height, 0, 8] { panic("a frame doesn't simply cover the picture") }
+    place = [
+      reader.word(), reader.word(), reader.word(), reader.word(), reader.byte(), reader.byte(),
+    ]
+    if place != [0, 0, width, height, 0, 6] { panic("a frame doesn't simply cover the picture") }
     pixels = decompress(reader.blocks())
     if pixels.size != width * height { panic("a frame has the wrong number of pixels") }
     if shown.is_empty() {
@@ -78,16 +84,19 @@ pub fn play(file: [u8]) -> Movie {
 }
 
 pub fn decompress(bytes: [u8]) -> List<u8> {
-  singles = List.filled_by(258, code => List.filled(1, u8.wrap(code)))
+  singles = List.filled_by(66, code => List.filled(1, u8.wrap(code)))
   var runs = List<List<u8>>(), last = List<u8>(), pixels = List<u8>()
-  var at = 0, bits = 9
+  var at = 0, bits = 7
   loop {
     var code = 0
-    for bit in 0..bits { code += Int((bytes[(at + bit) / 8] >> ((at + bit) % 8)) & 1) << bit }
+    for bit in 0..bits {
+      code += Int((bytes[(at + bit) / 8] >> ((at + bit) % 8)) & 1) << bit
+    }
+
     at += bits
-    if code == 257 { break }
-    if code == 256 {
-      (runs, last, bits) = (copy singles, [], 9)
+    if code == 65 { break }
+    if code == 64 {
+      (runs, last, bits) = (copy singles, [], 7)
       continue
     }
 
