@@ -4,7 +4,7 @@ import codec
 import ./gif { Color, Colors, Pixel, most_colors }
 import ./inks { Ink, Palette }
 
-pub fn color_of(palette: Palette, ink: Ink) -> Color {
+fn color_of(palette: Palette, ink: Ink) -> Color {
   levels = codec.from_hex(palette.color(ink)[1..]) else panic("an ink isn't written in hex")
   Color { red: levels[0], green: levels[1], blue: levels[2] }
 }
@@ -15,6 +15,11 @@ fn packed_at(painted: [u8], pixel: Size) -> u32 { painted.load_le32(4 * pixel) &
 
 fn unpacked(packed: u32) -> Color {
   Color { red: u8.wrap(packed), green: u8.wrap(packed >> 8), blue: u8.wrap(packed >> 16) }
+}
+
+// Some browsers change a few pixels a little, so that a canvas can't identify the device.
+pub fn is_about(painted: [u8], pixel: Size, palette: Palette, ink: Ink) -> Bool {
+  distance(unpacked(packed_at(painted, pixel)), color_of(palette, ink)) < 50
 }
 
 // A color that's been painted, and how far it is from the nearest that's been chosen.

@@ -40,3 +40,9 @@ test "a color is shown alike, whatever is beside it and whatever came before" (
     expect as_shown(edit matcher, others + [still]).last() == first
   }
 }
+
+test "a pixel that's nearly an ink is told from one that's blank or white" {
+  near = Color { red: 0x0a, green: 0x0b, blue: 0x22 }
+  frame = painted([gray(0), near, gray(255)])
+  expect [0, 1, 2].map(pixel => is_about(frame, pixel, :midnight, :ground)) == [false, true, false]
+}

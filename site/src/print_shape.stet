@@ -1,10 +1,11 @@
 // The shapes that a print comes in. The landscape and the caption are drawn on a sheet, which is
 // scaled to cover the print whatever the size of the machine.
-pub table PrintShape | label: Str | proportions: Str | sheet_width: F64 | sheet_height: F64 {
-  classic            | "Classic"  | "6:5"            | 1200             | 1000
-  square             | "Square"   | "1:1"            | 1000             | 1000
-  tall               | "Tall"     | "9:16"           | 720              | 1280
-  wide               | "Wide"     | "16:9"           | 1280             | 720
+pub table PrintShape | label: Str | proportions: Str | sheet_width: F64 | sheet_height: F64
+    | gif_width: u16 | gif_height: u16 {
+  classic | "Classic" | "6:5"  | 1200 | 1000 | 780 | 650
+  square  | "Square"  | "1:1"  | 1000 | 1000 | 720 | 720
+  tall    | "Tall"    | "9:16" | 720  | 1280 | 540 | 960
+  wide    | "Wide"    | "16:9" | 1280 | 720  | 960 | 540
 }
 
 // The caption's band runs along the foot of every sheet.

@@ -133,12 +133,15 @@ test "in a window of 1280 by 800, the print, its buttons and the shapes show wit
   }
 }
 
-test "on a phone nothing overflows, and the print leaves room for the controls" {
+test "on a phone nothing overflows, the print leaves room for the controls, and both files save" {
+  set_time_limit(120s)
   shape = each_shape()
-  tab = open_tab("/?shape={shape.name}")
+  tab = open_tab("/?loop=2&shape={shape.name}")
+  tab.click("Pause")
   tab.resize(390, 800)
   expect not tab.overflows_horizontally(css("html")) and shows(tab, shape)
   expect tab.bounding_box(css(".print")).height < 420.0
   tab.click("Save print")
-  expect tab.downloads().size == 1
+  tab.click("Save GIF")
+  expect becomes_true(30s, () => tab.downloads().size == 2)
 }

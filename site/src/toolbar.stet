@@ -3,6 +3,7 @@ import browser
 import icons { Icon }
 import widgets/toasts
 import ./chimes
+import ./filming
 import ./player
 import ./poster
 import ./timetable { seconds }
@@ -55,6 +56,9 @@ pub view Toolbar() {
     <button class="ghost" on.click={copy_link()}><Icon name={icons.link}/>"Copy link"</button>
     <button class="ghost" data-tip="An SVG file that moves" on.click={save_print()}>
       <Icon name={icons.download}/>"Save print"
+    </button>
+    <button class="ghost" data-tip="One loop, ready to post" on.click={filming.save_gif()}>
+      <Icon name={icons.film}/>"Save GIF"
     </button>
   </div>
 }

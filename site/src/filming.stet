@@ -1,0 +1,39 @@
+// Makes a GIF of the machine that's on show, and saves it.
+import browser
+import tasks
+import worker
+import widgets/toasts
+import ./camera
+import ./design { Design }
+import ./film { Film }
+import ./machine { Machine }
+import ./workshop
+
+pub action save_gif() {
+  skip if running
+
+  // The controls go on working meanwhile, so it keeps its own copies.
+  (design, machine) = (copy workshop.chosen, copy workshop.built)
+
+  // A browser may throw at any of its calls, as when it's short of memory, and that's a panic.
+  made = await tasks.isolated(() => await make_gif(design, machine)) catch _ { none }
+  if made is some(file) {
+    Files.download(File([Uint8Array(file)], design.file_name("gif"), type: "image/gif"))
+  } else {
+    toasts.show("This browser couldn’t make the GIF.", kind: :error)
+  }
+}
+
+// A worker packs each frame, which leaves the page free for a while. Unlike a timer or an animation
+// frame, it isn't held up when the tab is hidden.
+fn make_gif(design: Design, machine: Machine) -> List<u8>? {
+  lens = try camera.aimed_at(design, machine)
+  (shape, palette, sample) = (design.shape, design.palette, try lens.shoot(0))
+  var reel = try await worker.keep(() => Film(shape, palette, sample))
+  for now in film.moments(design.loop_seconds) {
+    painted = try lens.shoot(now)
+    await reel.run((edit it) => it.add_frame(painted))
+  }
+
+  await reel.run(it => it.file())
+}

@@ -1,0 +1,71 @@
+import test_tabs { BrowserTab, TestFile, open_tab, wait }
+import ./gif_file { Movie, play }
+
+with test_tabs
+
+// Each frame takes a test's worker 10 ms.
+const long_enough = 3s
+
+fn open_quietly(link: Str) -> BrowserTab {
+  tab = open_tab(link)
+  tab.set_frame_rate(2)
+  tab
+}
+
+fn saved_gif(tab: BrowserTab) -> TestFile {
+  tab.click("Save GIF")
+  wait(long_enough)
+  tab.downloads().last() else panic("no file was saved")
+}
+
+fn is_one_loop(movie: Movie, width: Int, height: Int, frames: Int) {
+  expect (movie.width, movie.height, movie.frames.size) == (width, height, frames)
+  expect movie.repeats_for_ever and movie.frames.all(frame => frame.duration == 40)
+}
+
+fn pixels_changed(movie: Movie, from: Int, to: Int) -> Int {
+  var changed = 0
+  for i, pixel in movie.frames[from].pixels {
+    if pixel != movie.frames[to].pixels[i] { changed += 1 }
+  }
+
+  changed
+}
+
+test "the opening machine's GIF is one loop, in its inks, with no seam" {
+  set_time_limit(240s)
+  file = saved_gif(open_quietly("/"))
+  movie = play(file.body)
+  expect file.name == "the-patient-trickle-persuader.gif"
+  is_one_loop(movie, 780, 650, 100)
+
+  band = 592 * 780
+  for i, frame in movie.frames {
+    expect [0, 779].all(x => movie.color_at(i, x, 0) == "#f8efdc")
+    expect [0, 779].all(x => movie.color_at(i, x, 649) == "#27304f")
+
+    // The caption and its band stand still.
+    expect frame.pixels[band..] == movie.frames[0].pixels[band..]
+  }
+
+  // The caption is there, and its letters have soft edges.
+  expect Set.of(movie.frames[0].pixels[band + 780 * 5..]).size > 5
+
+  // The step from the last frame to the first is as large as those on either side of it.
+  [before, seam, after] = [98, 99, 0].map(from => pixels_changed(movie, from, (from + 1) % 100))
+    else panic("there should be three steps")
+  expect seam > 5000 and [before, after].all(step => (seam - step).abs() < step / 10)
+}
+
+test "a GIF has its shape's size, and says so in its name" {
+  set_time_limit(240s)
+  (shape, width, height) = each(("square", 720, 720), ("tall", 540, 960), ("wide", 960, 540))
+  link = "/?parts=scoop-seesaw-wheel&loop=2&crowd=downpour&inks=midnight&no=5&shape={shape}"
+  file = saved_gif(open_quietly(link))
+  movie = play(file.body)
+  expect file.name == "the-patented-trickle-escort-{shape}.gif"
+  is_one_loop(movie, width, height, 50)
+  for x in [0, width - 1] {
+    expect [0, height - 1].map(y => movie.color_at(49, x, y)) == ["#141a38", "#090c20"]
+  }
+}
