@@ -75,6 +75,24 @@ main:has(.tiles:hover, .tiles :focus-visible, .tile[aria-expanded=true], .ledger
 .scrubber input { flex: 1; width: 0 }
 .scrubber span { font-size: 0.8125rem; font-variant-numeric: tabular-nums; color: var(--muted-foreground) }
 
+/* This floats at the foot of the window, so that it's in view and no control moves to make room. */
+.gif-progress {
+  position: fixed;
+  inset: auto 0 0;
+  z-index: 6;
+  display: flex;
+  align-items: center;
+  gap: 0.75rem;
+  width: min(24rem, 100%);
+  margin-inline: auto;
+  padding-inline: 1rem 0.25rem;
+  border-radius: 0.75rem 0.75rem 0 0;
+  background: var(--mat);
+  box-shadow: 0 0 2px #0004, 0 0 16px #0003;
+}
+
+.gif-progress label { flex: none }
+
 .controls { grid-area: controls; display: grid; gap: 0.875rem }
 .controls input[type=range] { width: 100% }
 .controls .segmented { display: flex; width: 100%; background: #8882 }

@@ -23,6 +23,9 @@ pub fn aimed_at(take design: Design, take machine: Machine) -> Camera? {
   pen.line_cap = :round
   pen.line_join = :round
   pen.text_align = :center
+
+  // Otherwise letters are fitted to the screen's pixels, and the file depends on the screen.
+  pen.text_rendering = :geometric_precision
   pen.scale(F64(width) / frame.width, F64(height) / frame.height)
   pen.translate(-frame.left, -frame.top)
   figures = scene.figures(machine, design.crowd, design.seed)

@@ -1,4 +1,4 @@
-import test_tabs { BrowserTab, TestFile, open_tab, wait }
+import test_tabs { BrowserTab, TestFile, css, open_tab, role, wait }
 import ./gif_file { Movie, play }
 
 with test_tabs
@@ -68,4 +68,69 @@ test "a GIF has its shape's size, and says so in its name" {
   for x in [0, width - 1] {
     expect [0, height - 1].map(y => movie.color_at(49, x, y)) == ["#141a38", "#090c20"]
   }
+}
+
+fn progress(tab: BrowserTab) -> Int {
+  tab.attribute(role(:progressbar), "value")?.to_int() else panic("no progress is shown")
+}
+
+test "the file is of the design as it was, however it's being played, and Cancel saves nothing" {
+  set_time_limit(240s)
+  tab = open_quietly("/")
+  plain = saved_gif(tab)
+
+  tab.resize(900, 600, pixel_ratio: 2.0)
+  tab.type("Moment in the loop", "1230")
+  tab.click("Slow motion")
+  tab.click("Zoom in")
+  tab.click("Save GIF")
+  wait(200ms)
+  tab.click("Midnight")
+  tab.click("Regrow")
+  tab.hover(css(".tiles"))
+  expect tab.address().contains("inks=midnight") and progress(tab) < 100
+  wait(long_enough)
+  expect tab.downloads() == [plain, plain]
+
+  tab.click("Save GIF")
+  wait(200ms)
+  tab.click("Cancel")
+  wait(long_enough)
+  expect tab.downloads().size == 2 and tab.count(css(".toast")) == 0
+
+  regrown = saved_gif(tab)
+  [name] = tab.texts(css(".name")) else panic("there should be one name")
+  expect regrown.name == name.lower_ascii().replace(" ", "-") + ".gif"
+    and regrown.name != plain.name
+  expect play(regrown.body).color_at(0, 0, 0) == "#141a38"
+}
+
+test "progress shows while a GIF is made, and pressing again doesn't start another" {
+  set_time_limit(120s)
+  tab = open_quietly("/?parts=boot-boot-boot&loop=2&crowd=mist")
+  expect tab.count(role(:progressbar)) == 0 and tab.is_enabled("Save GIF")
+  tab.click("Save GIF")
+  expect progress(tab) == 0 and tab.is_disabled("Save GIF")
+  wait(260ms)
+  expect progress(tab) is 40..=60
+  tab.press("enter")
+  expect progress(tab) >= 40
+  wait(long_enough)
+  expect tab.downloads().size == 1
+  expect tab.count(role(:progressbar)) == 0 and tab.is_enabled("Save GIF")
+}
+
+test "after Cancel, the button has the focus and starts afresh, even in a hidden tab" {
+  set_time_limit(120s)
+  tab = open_quietly("/?parts=boot-boot-boot&loop=2&crowd=mist")
+  tab.click("Save GIF")
+  wait(200ms)
+  tab.click("Cancel")
+  expect tab.is_focused("Save GIF") and tab.count(role(:progressbar)) == 0
+  tab.press("enter")
+  expect progress(tab) == 0
+  tab.hide()
+  wait(long_enough)
+  [file] = tab.downloads() else panic("there should be one file")
+  is_one_loop(play(file.body), 780, 650, 50)
 }

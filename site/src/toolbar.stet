@@ -57,9 +57,23 @@ pub view Toolbar() {
     <button class="ghost" data-tip="An SVG file that moves" on.click={save_print()}>
       <Icon name={icons.download}/>"Save print"
     </button>
-    <button class="ghost" data-tip="One loop, ready to post" on.click={filming.save_gif()}>
+    <button id="save-gif" class="ghost" data-tip="One loop, ready to post" aria-disabled={filming.is_busy} on.click={filming.save_gif()}>
       <Icon name={icons.film}/>"Save GIF"
     </button>
+    if filming.is_busy { <GifProgress/> }
+  </div>
+}
+
+view GifProgress() {
+  fn cancel() {
+    filming.cancel()
+    Window.focus("save-gif")
+  }
+
+  <div class="gif-progress">
+    <label for="gif-progress">"Making the GIF"</label>
+    <progress id="gif-progress" max="100" value={filming.percent_done}></progress>
+    <button class="ghost" on.click={cancel()}>"Cancel"</button>
   </div>
 }
 
