@@ -1,5 +1,6 @@
 // What's true of every machine at every moment, however long it has been running.
 import ./drizzle { Drizzle, Drop }
+import ./film
 import ./machine { Machine }
 import ./timetable { Place }
 
@@ -15,6 +16,20 @@ pub proof fn loops_perfectly(drizzle: Drizzle, drop: Drop, heir: Drop, now: Int,
     prove heir.lap == 0
     ignores_periods(now - drizzle.entry(drop), 1, drizzle.timetable.circuit_time())
   }
+}
+
+// From each frame of a GIF to the next, every drop moves on by 40 ms. So it does from the last frame
+// to the first, where its part is played by the drop before it in its slot.
+pub proof fn a_gif_has_no_seam(drizzle: Drizzle, drop: Drop, stand_in: Drop, frame: Size) {
+  spec moments = film.moments(drizzle.timetable.loop_seconds)
+  require drizzle.has(drop) and drizzle.has(stand_in) and frame < moments.size
+  require stand_in.slot == drop.slot and drop.lap == (stand_in.lap + 1) % drizzle.timetable.loops
+
+  spec moved_on = (drizzle.age(drop, moments[frame]) + 40) % drizzle.timetable.circuit_time()
+  claim if frame + 1 < moments.size { drizzle.age(drop, moments[frame + 1]) == moved_on }
+  claim if frame + 1 == moments.size { drizzle.age(stand_in, moments[0]) == moved_on }
+
+  loops_perfectly(drizzle, stand_in, drop, 0, drizzle.timetable.loop_time())
 }
 
 // A drop never stops, skips or leaves. At the end of the circuit, it's back at the start.
