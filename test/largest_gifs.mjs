@@ -3,12 +3,15 @@
 import assert from "node:assert/strict"
 import { until, withTab } from "./chromium.mjs"
 
-const twelveWheels = Array(12).fill("wheel").join("-")
+const wheels = count => Array(count).fill("wheel").join("-")
 
 await withTab(async tab => {
   for (const [link, width, height] of [
     ["?parts=wheel-screw-wheel-boot-wheel&loop=8&crowd=downpour&no=5&shape=wide", 960, 540],
-    [`?parts=${twelveWheels}&loop=8&crowd=downpour&no=5&shape=tall`, 540, 960],
+
+    // These took the most time, and the most bytes, of all that have been tried.
+    [`?parts=${wheels(12)}&loop=8&crowd=downpour&no=5&shape=tall`, 540, 960],
+    [`?parts=${wheels(8)}&loop=8&crowd=downpour&inks=blueprint&no=260&shape=tall`, 540, 960],
   ]) {
     await tab.visit(link)
 

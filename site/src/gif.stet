@@ -7,7 +7,7 @@ pub const frame_time = 40
 
 pub data Color { red: u8, green: u8, blue: u8 }
 
-// With twice as many, the busiest loop that's been found takes 9 MB, which is too near the limit.
+// The busiest loop that's been found takes 8.5 MB. Twice as many colors would add about a fifth.
 pub const most_colors = 63
 
 // A pixel is a position in the file's table of colors. The table's last position means that the

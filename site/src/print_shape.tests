@@ -115,6 +115,19 @@ test "full screen and zoom follow the shape" {
   expect (tab.bounding_box(css(".picture")).height - 2.0 * whole.height).abs() < 1.0
 }
 
+test "a print that's zoomed in still covers its frame after a change of shape" {
+  tab = open_tab("{small}&shape=wide")
+  tab.click("Pause")
+  tab.click("Zoom in")
+  for _ in 0..12 { tab.press_in(css(".zoomable-frame"), "right") }
+  tab.click("Tall")
+  wait(1s)
+  (window, picture) = (tab.bounding_box(css(".zoomable-frame")), tab.bounding_box(css(".picture")))
+  expect (window.width / window.height - 9.0 / 16.0).abs() < 0.001
+  expect (picture.height - 2.0 * window.height).abs() < 1.0
+    and is_inside(window, picture, margin: -1.0)
+}
+
 // No name is longer than this machine's.
 test "the caption fits its band, with a margin at each side" {
   shape = each_shape()
