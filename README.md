@@ -3,7 +3,7 @@
 Pick some scoops, seesaws, bucket wheels, screws, umbrellas and boots, and the page assembles an absurd machine whose drops loop perfectly. It's HTML and SVG, written in Stet. Stet's pages are experimental, and this one has been tried only in Chromium.
 
     stet run --watch    # serves the page, and needs Node 22.15 or later
-    stet test           # the page tests need Chromium
+    stet test           # the page tests need Chromium, and --scripts adds those in test/
     stet prove
     stet release        # writes the site to site/dist
 
@@ -50,7 +50,7 @@ Some machines, such as twelve seesaws in Wide, can't fill every shape. They only
 
 ### Proved
 
-These are about the timing, which is in whole milliseconds. They hold for every machine at every moment, short of the clock overflowing.
+These are about the timing, which is in whole milliseconds. They hold for every machine in every shape at every moment, short of the clock overflowing.
 
 - The circuit takes a whole number of loops, of the length that was asked for. After one loop, each drop's place in the circuit has been taken by a drop from the same slot of the rhythm.
 - The drops are listed slot by slot, so two from different slots come in the same order as the two that take their places. That they're drawn in that order is only tested.
@@ -63,39 +63,52 @@ These are about the timing, which is in whole milliseconds. They hold for every 
 
 The proofs stop at the geometry. They say which path a drop is on, but not where that path goes, how a chute's time follows from its length, how far along its chute a drop is, or how high it sits in a cup. They give the time since a drop reached any point of the circuit, but don't say that a part's drawing asks about the right point, or what it does with the answer. Nor do they say that a machine can always be built.
 
+These are about the steps that make a GIF.
+
+- Its moments start at 0, are 40 ms apart, and last exactly one loop. From each to the next, every drop moves 40 ms round the circuit. So it does from the last to the first, where another drop from its slot takes its place.
+- Its colors include every ink. Each painted pixel gets the nearest of them, so one that's painted in an ink keeps exactly that ink, and one that's painted the same in two frames is the same in both.
+- A frame's changes, laid over the frame before, give exactly the new frame.
+
+Painting the frames, joining those steps up, compressing the changes and writing the file are only tested.
+
 ### Only tested
 
-Most of these are tried on generated machines.
+Most of these are tried on generated machines, in every shape.
 
 - A layout is found, has the chosen parts in order, closes its circuit and fits its print. No route crosses another, or passes through the lift or a part that it doesn't join. The search is bounded, and panics if it finds nothing, which no design that's been tried has made it do.
+- The six parts that the page opens with, at each number from 1 to 20, span two thirds of a Square, Tall or Wide print each way. In those shapes the scenery stays on the print, and no cloud is wider than a plank. The landscape fills every shape, and the longest name fits it, in the one serif typeface that the tests have.
 - Drops don't jump or run into each other, and each dotted arc, rail, bowl, plank, bucket and blade is placed where its drop is. A bucket tips as it lets go, a drop leaves the plank at its end, and the lift's pulleys turn with its chain.
 - A drop's tail trails behind it, and turns by less than 45 degrees from one frame to the next.
 - No piece of a part, a cup or the scenery jumps. That's tried a millisecond at a time, for every spacing of drops, loop length and crowding. Angles stay small enough for a browser after years of running.
 - A chute really is longer by the time that it has to use up. A cup opens for its drop, and is shut whenever a drop rests on its flap.
 - Every moving piece, including the scenery, looks the same after one loop. So do the drops in a saved file. Two drops that overlap do so the same way round in every loop.
-- A saved file shows what the page does. Its movement is played back against the machine's all through the loop. For one machine in each set of inks, its shapes, colors, poses and caption are compared with the page's in Chromium. It has a frame every 25 ms, and goes straight from one to the next.
-- A link goes on drawing the same machine, with the same name, layout, timing and scenery. design.tests has a record of 127 links, which mustn't be recorded again to suit a change. A new way of growing machines needs a new field in the link.
+- A saved file shows what the page does. Its movement is played back against the machine's all through the loop. For one machine in each set of inks and each shape, its shapes, colors, poses and caption are compared with the page's in Chromium. It has a frame every 25 ms, and goes straight from one to the next.
+- A GIF is read back by a player of the tests' own, and by Chromium's. In each shape, three of its frames are compared with pictures of the page. Its bytes don't depend on the window, the screen, the playback or later changes to the design, though they may differ between browsers and typefaces.
+- A GIF's size and time are only measured. The largest of 400 busy machines takes 8.5 MB, and the slowest that was timed takes 15 seconds on a computer with no graphics card.
+- The page says so, saves nothing and then recovers, if it has no canvas, no worker or no network for the worker's script, or if the canvas is lost or throws partway through.
+- A link goes on drawing the same machine, with the same name, layout, timing and scenery. design.tests has a record of 127 Classic links and 364 in the other shapes, which mustn't be recorded again to suit a change. A new way of growing machines needs a new field in the link.
 - The controls, the caption, the parts' numbers and the timetable, which page tests read back. A part that's moved by the keys keeps the focus, and a hidden tab goes on from about where it was.
 
 The notes, their times and the page's calls to play them are tested, but nobody has listened to them. Pinching hasn't been tried, and the rest of the parts' artwork was only checked by eye.
 
 ### Checked as it runs
 
-Each field of a link is checked as it's read, and one that can't be used gets its usual value.
+Each field of a link is checked as it's read, and one that can't be used gets its usual value. One pixel of each of a GIF's frames is checked, in case the browser gives back a blank canvas.
 
 ## The code
 
-It's all in site/src.
+It's all in site/src, except for the scripts in test/, which try GIFs on the built site.
 
 | | |
 |-|-|
 | Timing, with its claims | timetable, drizzle, machine and promises |
 | Parts, each with its movement and its drawing | parts/, station, chute and cup |
-| Layout | route, branch, plot and layout, on geometry and motion |
+| Layout | print_shape, route, branch, plot and layout, on geometry and motion |
 | The picture, as plain values | figure, inks, scene, backdrop, scenery and trimmings |
 | What's made from it | picture for the page, poster for the file, and tune for the sound |
-| State | design, workshop, player and chimes |
+| The GIF | camera paints a frame, and film packs it in a worker, with blends, gif and lzw |
+| State | design, workshop, player, chimes and filming |
 | Controls | app, controls, parts_tray, toolbar and ledger |
-| For the tests | helpers reads the page back, and svg_file plays a saved file |
+| For the tests | helpers reads the page back, and svg_file and gif_file play saved files |
 
-The page uses Stet's look, icons, menus, tooltips, toasts, sortable, zoomable and data_table. It leaves extra/undo, since the browser's history does that job, and widgets/shortcuts, since it has no keys but its controls' own. The saved file is written as text, because `Html` doesn't accept an animation's values.
+The page uses Stet's look, icons, menus, tooltips, toasts, sortable, zoomable and data_table. It leaves extra/undo, since the browser's history does that job, and widgets/shortcuts, since it has no keys but its controls' own. A GIF's progress is a plain `<progress>`, since a toast can't hold one and goes away by itself. The saved file is written as text, because `Html` doesn't accept an animation's values. The GIF is written here too, because this copy of Stet has no library for it.
