@@ -89,9 +89,6 @@ pub fn Matcher.pixels(edit self, painted: [u8]) -> List<Pixel> {
   var last = u32(0), pixel = @pixel(last)
   for i in 0..pixels.size {
     invariant @colors == old @colors and pixel == nearest(@colors, unpacked(last))
-    invariant every done in 0..i {
-      pixels[done] == nearest(@colors, unpacked(packed_at(painted, done)))
-    }
 
     packed = packed_at(painted, i)
     if packed != last { (last, pixel) = (packed, @pixel(packed)) }

@@ -18,10 +18,11 @@ pub proof fn loops_perfectly(drizzle: Drizzle, drop: Drop, heir: Drop, now: Int,
   }
 }
 
-// From each frame of a GIF to the next, every drop moves on by 40 ms. So it does from the last frame
-// to the first, where its part is played by the drop before it in its slot.
+// From each frame of a GIF to the next, every drop moves on by 40 ms. So it does from the last
+// frame to the first, where its part is played by the drop before it in its slot.
 pub proof fn a_gif_has_no_seam(drizzle: Drizzle, drop: Drop, stand_in: Drop, frame: Size) {
   spec moments = film.moments(drizzle.timetable.loop_seconds)
+
   require drizzle.has(drop) and drizzle.has(stand_in) and frame < moments.size
   require stand_in.slot == drop.slot and drop.lap == (stand_in.lap + 1) % drizzle.timetable.loops
 
@@ -29,6 +30,7 @@ pub proof fn a_gif_has_no_seam(drizzle: Drizzle, drop: Drop, stand_in: Drop, fra
   claim if frame + 1 < moments.size { drizzle.age(drop, moments[frame + 1]) == moved_on }
   claim if frame + 1 == moments.size { drizzle.age(stand_in, moments[0]) == moved_on }
 
+  // The step after the last frame reaches the end of the loop, which looks just like its start.
   loops_perfectly(drizzle, stand_in, drop, 0, drizzle.timetable.loop_time())
 }
 

@@ -57,7 +57,13 @@ pub view Toolbar() {
     <button class="ghost" data-tip="An SVG file that moves" on.click={save_print()}>
       <Icon name={icons.download}/>"Save print"
     </button>
-    <button id="save-gif" class="ghost" data-tip="One loop, ready to post" aria-disabled={filming.is_busy} on.click={filming.save_gif()}>
+    <button
+      id="save-gif"
+      class="ghost"
+      data-tip="One loop, ready to post"
+      aria-disabled={filming.is_busy}
+      on.click={filming.save_gif()}
+    >
       <Icon name={icons.film}/>"Save GIF"
     </button>
     if filming.is_busy { <GifProgress/> }
