@@ -10,13 +10,22 @@ Pick some scoops, seesaws, bucket wheels, screws, umbrellas and boots, and the p
 ## Using it
 
 - **Parts.** A machine has 3 to 12, and a lift that takes the drops back up. Press a part's tile to swap or remove it, or drag the dots in its corner to move it. Any of those regrows the machine. Regrow lays the same parts out another way.
-- **Loop length** is 2 to 8 seconds. The parts stay where they are, while chutes grow dips and loops, and cups come and go. The first drop of each loop has its own color.
+- **Loop length** is 2 to 8 seconds, in steps of half a second. The parts stay where they are, while chutes grow dips and loops, and cups come and go, so that the journey takes as few loops as it can. The first drop of each loop has its own color.
 - **Crowding** sets how many drops each loop has, up to one a second, and how many gears, clouds and tulips fill the gaps.
 - **Shape** regrows the machine to suit a print of another shape, and keeps its parts, number, name, loop length, crowding and inks. Every other control keeps the shape, including Surprise me.
 - **Under the print,** you can pause, slide through the loop, slow it down, turn on sound, or save the print. Save print gives an SVG file that keeps moving when it's opened in a browser, and Save GIF gives a loop to post. Pinch or double-click the print to zoom.
 - **The timetable** lists a waiting cup on the row of the trip that it lengthens, and names the part that it hangs over.
 
 The design is kept in the address, so a link shares it and Back undoes a change.
+
+### Half seconds
+
+A length is written "2.5 seconds" or "3 seconds", and in a link as `loop=2.5` or `loop=3`. A half has to be written just so, and `2.50`, `2,5` or `3.0` gives 4 seconds. The control, the caption and the link always give the same length. The page opens at 4 seconds, and Surprise me picks a whole length from 3 to 8. A whole length has the link, the machine and the saved files that it had before there were halves.
+
+These details were left to the programmer:
+
+- **The extra half second adds no drop.** Each step of Crowding has as many drops in a loop of 2.5 seconds as in one of 2, and so on up. A third drop in 2.5 seconds would be less than a second from another.
+- **A GIF of such a length has frames of 50 ms.** 2.5 seconds would be 62½ frames of 40 ms. An odd frame would make one step unlike the rest, and two loops would double the file.
 
 ### Shapes
 
@@ -33,7 +42,7 @@ Some machines, such as twelve seesaws in Wide, can't fill every shape. They only
 
 ### The GIF
 
-- It holds one loop in frames of 40 ms, from 0.00 s until 40 ms before the loop ends, and repeats for ever without a seam.
+- It holds one loop, from 0.00 s until one frame before the loop ends, and repeats for ever without a seam. Every frame lasts 40 ms if the loop is a whole number of seconds, and otherwise 50 ms.
 - It shows the whole print with its caption, and without the parts' numbers. Pause, the slider, slow motion, zoom and the window's size make no difference to it.
 - Flat areas have exactly their ink's color, edges are smooth, and nothing that stands still flickers.
 - It's under 10 MB, and takes under 30 seconds to make. Meanwhile the page shows progress and offers Cancel, and the controls go on working.
