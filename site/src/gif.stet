@@ -3,7 +3,7 @@
 import ./lzw { Symbol }
 
 // In milliseconds. A GIF counts in hundredths of a second.
-pub const frame_time = 40
+pub type FrameTime = u16 where it % 10 == 0
 
 pub data Color { red: u8, green: u8, blue: u8 }
 
@@ -17,9 +17,9 @@ pub type Pixel = u8 where it < most_colors
 pub type Colors = List<Color> where 1 <= it.size <= most_colors
 
 // `shown` is what a viewer shows after the frames so far.
-pub type Gif { width: u16, height: u16, shown: List<u8>, bytes: List<u8> }
+pub type Gif { width: u16, height: u16, frame_time: FrameTime, shown: List<u8>, bytes: List<u8> }
 
-pub fn Gif.new(width: u16, height: u16, colors: Colors) -> Gif {
+pub fn Gif.new(width: u16, height: u16, frame_time: FrameTime, colors: Colors) -> Gif {
   var bytes = concat(["GIF89a"])
   bytes.put_le16(width)
   bytes.put_le16(height)
@@ -33,7 +33,7 @@ pub fn Gif.new(width: u16, height: u16, colors: Colors) -> Gif {
   bytes.extend([0x21, 0xff, 11])
   bytes.extend("NETSCAPE2.0")
   bytes.extend([3, 1, 0, 0, 0])
-  Gif { width, height, shown: List.filled(Int(width) * height, u8(unchanged)), bytes }
+  Gif { width, height, frame_time, shown: List.filled(Int(width) * height, u8(unchanged)), bytes }
 }
 
 // The pixels go row by row, from the top left.
@@ -42,7 +42,7 @@ pub fn Gif.add_frame(edit self, take pixels: List<Pixel>) {
 
   // The frame stays on show under the next, and lets the last show through where it's unchanged.
   @bytes.extend([0x21, 0xf9, 4, 0b101])
-  @bytes.put_le16(frame_time / 10)
+  @bytes.put_le16(@frame_time / 10)
   @bytes.extend([unchanged, 0])
 
   // It covers the whole picture.
