@@ -1,6 +1,7 @@
 import icons { Icon }
 import ./drizzle { Crowd }
 import ./inks { Ink, Palette }
+import ./loop_length { LoopLength }
 import ./parts_tray { PartsTray }
 import ./print_shape { PrintShape }
 import ./workshop
@@ -20,26 +21,27 @@ pub view Controls() {
       </button>
     </div>
     <PartsTray/>
-    <LoopLength/>
+    <Length/>
     <Crowding/>
     <Inks/>
     <Shapes/>
   </div>
 }
 
-view LoopLength() {
+view Length() {
   <section>
     <header>
       <h2>"Loop length"</h2>
-      <p id="loop-note">"{workshop.chosen.loop_seconds} seconds"</p>
+      <p id="loop-note">"{workshop.chosen.length.text()} seconds"</p>
     </header>
     <input
       type="range"
       aria-label="Loop length"
       min="2"
       max="8"
-      value={workshop.chosen.loop_seconds}
-      on.input={workshop.set_loop(value)}
+      step="0.5"
+      value={workshop.chosen.length.text()}
+      on.input={if LoopLength.read(value) is some(length) { workshop.set_loop(length) }}
     />
   </section>
 }

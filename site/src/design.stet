@@ -3,9 +3,9 @@ import random
 import ./drizzle { Crowd }
 import ./inks { Palette }
 import ./layout { fewest_parts, most_parts }
+import ./loop_length { LoopLength }
 import ./print_shape { PrintShape }
 import ./station { Kind }
-import ./timetable { LoopSeconds }
 
 pub const seed_count = 9999
 
@@ -14,7 +14,7 @@ pub type Seed = Int where 1 <= it <= seed_count
 
 pub data Design {
   parts: Handful = [:scoop, :wheel, :seesaw, :screw, :umbrella, :boot],
-  loop_seconds: LoopSeconds = 4,
+  length: LoopLength = LoopLength.whole(4),
   crowd: Crowd = :shower,
   palette: Palette = :fairground,
   seed: Seed = 5,
@@ -27,7 +27,7 @@ pub fn surprise(seed: Seed, shape: PrintShape) -> Design {
   count = 4 + rng.below(6)
   Design {
     parts: rng.sample(Kind.all[..] + Kind.all, count),
-    loop_seconds: 3 + rng.below(6),
+    length: LoopLength.whole(3 + rng.below(6)),
     crowd: Crowd.all[1 + rng.below(3)],
     palette: Palette.all[rng.below(Palette.all.size)],
     seed,
@@ -38,9 +38,9 @@ pub fn surprise(seed: Seed, shape: PrintShape) -> Design {
 pub fn Design.link(self) -> Href {
   parts = @parts.map(kind => kind.name).join("-")
   if @shape == :classic {
-    "?parts={parts}&loop={@loop_seconds}&crowd={@crowd.name}&inks={@palette.name}&no={@seed}"
+    "?parts={parts}&loop={@length.text()}&crowd={@crowd.name}&inks={@palette.name}&no={@seed}"
   } else {
-    "?parts={parts}&loop={@loop_seconds}&crowd={@crowd.name}&inks={@palette.name}&no={@seed}&shape={@shape.name}"
+    "?parts={parts}&loop={@length.text()}&crowd={@crowd.name}&inks={@palette.name}&no={@seed}&shape={@shape.name}"
   }
 }
 
@@ -51,7 +51,7 @@ pub fn from_link(field: fn(Str) -> Text) -> Design {
   kinds = field("parts").split('-').list().filter_map(name => Kind.from_name(name))
   Design {
     parts: Handful.of(kinds) else usual.parts,
-    loop_seconds: LoopSeconds.of(field("loop").to_int() else 0) else usual.loop_seconds,
+    length: LoopLength.read(field("loop")) else usual.length,
     crowd: Crowd.from_name(field("crowd")) else usual.crowd,
     palette: Palette.from_name(field("inks")) else usual.palette,
     seed: Seed.of(field("no").to_int() else 0) else usual.seed,

@@ -30,8 +30,7 @@ test "a link with no fields keeps its design" {
 // All that makes a link's machine the one that it is. How each part is drawn is free to change.
 fn describe(link: Str) -> List<Text> {
   design = read_link(link)
-  machine =
-    Machine(lay_out(design.parts, design.seed, design.shape), design.loop_seconds, design.crowd)
+  machine = Machine(lay_out(design.parts, design.seed, design.shape), design.length, design.crowd)
   var lines: List<Text> = [
     "{design.title()}, in {design.palette.name}, framed by {machine.layout.frame.view_box()}",
     "drops at {machine.drizzle.rhythm.map(time => "{time}").join(" ")} of {machine.loop_time()}",

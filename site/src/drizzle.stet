@@ -1,10 +1,12 @@
 // The drops that go round a timetable, and where each of them is at any moment.
-import ./timetable { LoopSeconds, Place, Timetable, beat }
+import ./loop_length { LoopLength }
+import ./timetable { Place, Timetable, beat }
 
 // No drop follows another more closely than this, which gives a part time to get ready again.
 pub const spacing = 1000
 
-// The fullest loop has a drop for each of its seconds, and a crowd is so many quarters of that.
+// The fullest loop has a drop for each of its whole seconds, and a crowd is so many quarters of
+// that. A half second that's left over has no room for another.
 pub table Crowd | label: Str | quarters: Int {
   mist          | "Mist"     | 1
   drizzle       | "Drizzle"  | 2
@@ -12,8 +14,8 @@ pub table Crowd | label: Str | quarters: Int {
   downpour      | "Downpour" | 4
 }
 
-pub fn Crowd.drops_per_loop(self, loop_seconds: LoopSeconds) -> Int {
-  (loop_seconds * @quarters).ceil_div(4)
+pub fn Crowd.drops_per_loop(self, length: LoopLength) -> Int {
+  (length.whole_seconds() * @quarters).ceil_div(4)
 }
 
 // A drop first enters the circuit during loop number `lap`, at its slot in the rhythm.
@@ -21,12 +23,10 @@ pub data Drop { lap: Size, slot: Size }
 
 // The rhythm has the times within a loop at which the first part takes a drop.
 pub type Drizzle { pub readonly timetable: Timetable, pub readonly rhythm: List<Int> }
-  claim @rhythm.size >= 1 and is_well_spaced(@rhythm, @timetable.loop_seconds)
+  claim @rhythm.size >= 1 and is_well_spaced(@rhythm, @timetable.loop_time())
 
-spec fn is_well_spaced(rhythm: [Int], loop_seconds: Int) -> Bool {
-  (every time in rhythm {
-    0 <= time <= loop_seconds * 1000 - spacing and time % beat == 0
-  })
+spec fn is_well_spaced(rhythm: [Int], loop_time: Int) -> Bool {
+  (every time in rhythm { 0 <= time <= loop_time - spacing and time % beat == 0 })
     and every later in 0..rhythm.size {
       every earlier in 0..later { rhythm[earlier] + spacing <= rhythm[later] }
     }
@@ -34,18 +34,18 @@ spec fn is_well_spaced(rhythm: [Int], loop_seconds: Int) -> Bool {
 
 pub fn Drizzle.new(take timetable: Timetable, crowd: Crowd) -> Drizzle {
   claim result.timetable == timetable
-  claim result.rhythm.size == crowd.drops_per_loop(timetable.loop_seconds)
+  claim result.rhythm.size == crowd.drops_per_loop(timetable.length)
 
-  seconds = timetable.loop_seconds
-  Drizzle { timetable, rhythm: spread(crowd.drops_per_loop(seconds), seconds) }
+  length = timetable.length
+  Drizzle { timetable, rhythm: spread(crowd.drops_per_loop(length), length) }
 }
 
 // Spreads drops over a loop as evenly as the beats allow.
-fn spread(count: Int, loop_seconds: LoopSeconds) -> List<Int> {
-  proved require 1 <= count <= loop_seconds
-  claim result.size == count and is_well_spaced(result, loop_seconds)
+fn spread(count: Int, length: LoopLength) -> List<Int> {
+  proved require 1 <= count <= length.whole_seconds()
+  claim result.size == count and is_well_spaced(result, length.time())
 
-  List.filled_by(count, slot => slot * loop_seconds * 2 / count * beat)
+  List.filled_by(count, slot => slot * length.beats / count * beat)
 }
 
 pub fn Drizzle.has(self, drop: Drop) -> Bool {

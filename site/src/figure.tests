@@ -1,7 +1,9 @@
 // What's true of every moving piece, whichever figure it belongs to.
 import ./drizzle { Crowd }
 import ./geometry { xy }
+import ./helpers { each_length }
 import ./layout { lay_out }
+import ./loop_length { LoopLength }
 import ./machine { Machine }
 import ./cup
 import ./scene
@@ -63,17 +65,18 @@ test "nor does the shortest lift, or a tall one" {
 }
 
 test "nothing in a whole picture jumps, even as one loop turns into the next" {
-  (seconds, crowd) = (each(2..=8), Crowd.all[each(0..Crowd.all.size)])
-  machine = Machine(lay_out(Kind.all, seconds, :classic), seconds, crowd)
-  for figure in scene.figures(machine, crowd, seconds) {
-    never_jumps(figure, List.filled_by(seconds * 1000 + 10, now => scene.cue(machine, figure, now)))
+  (length, crowd) = (each_length(), Crowd.all[each(0..Crowd.all.size)])
+  seed = length.whole_seconds()
+  machine = Machine(lay_out(Kind.all, seed, :classic), length, crowd)
+  for figure in scene.figures(machine, crowd, seed) {
+    never_jumps(figure, List.filled_by(length.time() + 10, now => scene.cue(machine, figure, now)))
   }
 }
 
 // Chromium keeps a transform's angle in 32 bits.
 test "a browser can still tell each piece's angle after the machine has run for days or years" {
   now = each(1, 7, 3650) * 86_400_000 + 123
-  machine = Machine(lay_out(Kind.all, 1, :classic), 7, :downpour)
+  machine = Machine(lay_out(Kind.all, 1, :classic), LoopLength.whole(7), :downpour)
   for figure in scene.figures(machine, :downpour, 1) {
     for piece in figure.pieces {
       pose = piece.pose(scene.cue(machine, figure, now))

@@ -1,26 +1,31 @@
 // One loop on its way to being a GIF.
 import ./blends { Matcher }
-import ./gif { Gif }
+import ./gif { FrameTime, Gif }
 import ./inks { Palette }
+import ./loop_length { LoopLength }
 import ./print_shape { PrintShape }
-import ./timetable { LoopSeconds }
 
-const frame_time = 40
+// The frames have to be alike and fill the loop, and 40 ms doesn't go into an odd half second.
+fn frame_time(length: LoopLength) -> FrameTime {
+  if length.is_whole() { 40 } else { 50 }
+}
 
 // The moments that a GIF shows. The loop's end is left out, since it looks just like its start.
-pub fn moments(loop_seconds: LoopSeconds) -> List<Int> {
-  claim result.size * 40 == loop_seconds * 1000
-  claim every i, moment in result { moment == 40 * i }
+pub fn moments(length: LoopLength) -> List<Int> {
+  spec step = if length.time() % 1000 == 0 { 40 } else { 50 }
+  claim result.size * step == length.time()
+  claim every i, moment in result { moment == step * i }
 
-  List.filled_by(loop_seconds * 1000 / frame_time, frame => frame * frame_time)
+  List.filled_by(length.time() / frame_time(length), frame => frame * frame_time(length))
 }
 
 pub type Film { matcher: Matcher, gif: Gif }
 
 // The colors are chosen to suit `sample`, which is any one of the painted frames.
-pub fn Film.new(shape: PrintShape, palette: Palette, sample: [u8]) -> Film {
+pub fn Film.new(shape: PrintShape, palette: Palette, length: LoopLength, sample: [u8]) -> Film {
   colors = blends.colors_for(palette, sample)
-  Film { gif: Gif(shape.gif_width, shape.gif_height, frame_time, colors), matcher: Matcher(colors) }
+  gif = Gif(shape.gif_width, shape.gif_height, frame_time(length), colors)
+  Film { gif, matcher: Matcher(colors) }
 }
 
 pub fn Film.add_frame(edit self, painted: [u8]) { @gif.add_frame(@matcher.pixels(painted)) }

@@ -35,9 +35,10 @@ pub fn cancel() { save_gif.stop() }
 // frame, it isn't held up when the tab is hidden.
 fn make_gif(design: Design, machine: Machine) -> List<u8>? {
   lens = try camera.aimed_at(design, machine)
-  (shape, palette, sample) = (design.shape, design.palette, try lens.shoot(0))
-  var reel = try await worker.keep(() => Film(shape, palette, sample))
-  moments = film.moments(design.loop_seconds)
+  (shape, palette, length) = (design.shape, design.palette, design.length)
+  sample = try lens.shoot(0)
+  var reel = try await worker.keep(() => Film(shape, palette, length, sample))
+  moments = film.moments(length)
   for i, now in moments {
     painted = try lens.shoot(now)
     await reel.run((edit it) => it.add_frame(painted))

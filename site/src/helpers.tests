@@ -1,9 +1,11 @@
 // What several files' tests share, which is mostly ways to read the picture back.
 import test_tabs { BrowserTab, css }
+import ./loop_length { LoopLength }
 import ./print_shape { PrintShape }
 
 pub const small = "/?parts=scoop-seesaw-wheel&loop=4&crowd=shower&inks=fairground&no=5"
 
+pub fn each_length() -> LoopLength { LoopLength { beats: each(4..=16) } }
 pub fn each_shape() -> PrintShape { PrintShape.all[each(0..PrintShape.all.size)] }
 
 pub fn drawn(tab: BrowserTab, name: Str) -> Int { tab.count(css(".picture [data-name='{name}']")) }

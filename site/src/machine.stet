@@ -3,9 +3,10 @@ import ./cup
 import ./drizzle { Crowd, Drizzle, Drop }
 import ./geometry { Vector, xy }
 import ./layout { Layout }
+import ./loop_length { LoopLength }
 import ./motion { Track, ramp }
 import ./route { fall_time }
-import ./timetable { LoopSeconds, Stage, Timetable, Trip }
+import ./timetable { Stage, Timetable, Trip }
 
 // Each station has a stage of the timetable, and a chute that's as long as that stage asks.
 pub type Machine {
@@ -30,17 +31,17 @@ pub type Machine {
     identical(@chutes[i], @layout.routes[i].chute().track(stage.remedy.chute_time()))
   }
 
-pub fn Machine.new(take layout: Layout, loop_seconds: LoopSeconds, crowd: Crowd) -> Machine {
+pub fn Machine.new(take layout: Layout, length: LoopLength, crowd: Crowd) -> Machine {
   claim identical(result.layout, layout)
-  claim result.drizzle.rhythm.size == crowd.drops_per_loop(loop_seconds)
-  claim result.loop_time() == loop_seconds * 1000
-  claim result.drizzle.timetable.circuit_time() % (loop_seconds * 1000) == 0
+  claim result.drizzle.rhythm.size == crowd.drops_per_loop(length)
+  claim result.loop_time() == length.beats * 500
+  claim result.drizzle.timetable.circuit_time() % (length.beats * 500) == 0
 
   trips = List.filled_by(layout.stations.size, i => {
     Trip { delay: layout.stations[i].mechanism.delay, travel: layout.routes[i].direct_time() }
   })
 
-  timed = Timetable(trips, loop_seconds)
+  timed = Timetable(trips, length)
   chutes = List.filled_by(trips.size, i => {
     layout.routes[i].chute().track(timed.stages[i].remedy.chute_time())
   })

@@ -21,23 +21,25 @@ fn runs_smoothly(machine: Machine) {
 test "no drop jumps, or runs into another" (
   kinds: Handful,
   seed: u16,
-  seconds: LoopSeconds,
+  length: LoopLength,
   crowd: Crowd,
   shape: PrintShape,
 ) {
-  runs_smoothly(Machine(lay_out(kinds, seed, shape), seconds, crowd))
+  runs_smoothly(Machine(lay_out(kinds, seed, shape), length, crowd))
 }
 
 test "two drops don't meet where a looped chute crosses itself" {
-  runs_smoothly(Machine(lay_out(List.filled(6, Kind.scoop), 0, :classic), 3, :shower))
+  runs_smoothly(
+    Machine(lay_out(List.filled(6, Kind.scoop), 0, :classic), LoopLength.whole(3), :shower)
+  )
 }
 
 test "a drop is at a part's inlet when it's taken, and at its outlet after the delay" (
   kinds: Handful,
-  seconds: LoopSeconds,
+  length: LoopLength,
   shape: PrintShape,
 ) {
-  machine = Machine(lay_out(kinds, 1, shape), seconds, :downpour)
+  machine = Machine(lay_out(kinds, 1, shape), length, :downpour)
   drop = Drop { lap: 0, slot: 0 }
   for i, station in machine.layout.stations {
     (taken, delay) = (machine.stages()[i].start, station.mechanism.delay)

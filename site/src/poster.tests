@@ -1,12 +1,13 @@
 import crc
 import ./layout { lay_out }
+import ./loop_length { LoopLength }
 import ./svg_file { Element, is_same_pose, read_pose, turn_between }
 
 expect unwound([350.0, 10.0, 355.0, -20.0]) == [350.0, 370.0, 355.0, 340.0]
 
 test "in the file, each drop ends the loop where another began it" {
-  chosen = Design { loop_seconds: 3 }
-  built = Machine(lay_out(chosen.parts, chosen.seed, chosen.shape), 3, chosen.crowd)
+  chosen = Design { length: LoopLength.whole(3) }
+  built = Machine(lay_out(chosen.parts, chosen.seed, chosen.shape), chosen.length, chosen.crowd)
   text = svg(chosen, built)
   expect text.split_text("dur=\"").list()[1..].all(rest => rest.starts_with("3000ms"))
 
@@ -39,10 +40,9 @@ fn plays_like(group: Element, poses: [Pose]) {
 test "every piece and drop in the file keeps step with the machine, all through the loop" (
   design: Design,
 ) {
-  machine =
-    Machine(lay_out(design.parts, design.seed, design.shape), design.loop_seconds, design.crowd)
+  machine = Machine(lay_out(design.parts, design.seed, design.shape), design.length, design.crowd)
   (figures, drops) = (scene.figures(machine, design.crowd, design.seed), machine.drizzle.drops())
-  times = List.filled_by(design.loop_seconds * 200, step => step * 5)
+  times = List.filled_by(design.length.time() / 5, step => step * 5)
 
   // The last group is the caption.
   groups = svg_file.parse(svg(design, machine)).children
@@ -63,8 +63,7 @@ test "every piece and drop in the file keeps step with the machine, all through 
 // These were recorded before there were half seconds, which mustn't change a whole length's file.
 fn fingerprint_of_opening_print(seconds: Int) -> Text {
   chosen = design.from_link(name => if name == "loop" { "{seconds}" } else { "" })
-  built =
-    Machine(lay_out(chosen.parts, chosen.seed, chosen.shape), chosen.loop_seconds, chosen.crowd)
+  built = Machine(lay_out(chosen.parts, chosen.seed, chosen.shape), chosen.length, chosen.crowd)
   crc.crc32(0, svg(chosen, built)).hex(8)
 }
 

@@ -18,15 +18,16 @@ pub proof fn loops_perfectly(drizzle: Drizzle, drop: Drop, heir: Drop, now: Int,
   }
 }
 
-// From each frame of a GIF to the next, every drop moves on by 40 ms. So it does from the last
-// frame to the first, where its part is played by the drop before it in its slot.
+// From each frame of a GIF to the next, every drop moves on by the same time. So it does from the
+// last frame to the first, where its part is played by the drop before it in its slot.
 pub proof fn a_gif_has_no_seam(drizzle: Drizzle, drop: Drop, stand_in: Drop, frame: Size) {
-  spec moments = film.moments(drizzle.timetable.loop_seconds)
+  spec moments = film.moments(drizzle.timetable.length)
+  spec step = if drizzle.timetable.loop_time() % 1000 == 0 { 40 } else { 50 }
 
   require drizzle.has(drop) and drizzle.has(stand_in) and frame < moments.size
   require stand_in.slot == drop.slot and drop.lap == (stand_in.lap + 1) % drizzle.timetable.loops
 
-  spec moved_on = (drizzle.age(drop, moments[frame]) + 40) % drizzle.timetable.circuit_time()
+  spec moved_on = (drizzle.age(drop, moments[frame]) + step) % drizzle.timetable.circuit_time()
   claim if frame + 1 < moments.size { drizzle.age(drop, moments[frame + 1]) == moved_on }
   claim if frame + 1 == moments.size { drizzle.age(stand_in, moments[0]) == moved_on }
 

@@ -49,7 +49,7 @@ pub fn caption(design: Design, machine: Machine) -> List<Lettering> {
 pub fn facts(machine: Machine, seed: Int) -> Text {
   (drops, timetable) = (machine.drizzle.drops().size, machine.drizzle.timetable)
   loops = timetable.loops.with_noun("loop", "loops")
-  "No. {seed} · {drops} drops · once round in {loops} of {timetable.loop_seconds} seconds"
+  "No. {seed} · {drops} drops · once round in {loops} of {timetable.length.text()} seconds"
 }
 
 pub fn cue(machine: Machine, figure: Figure, now: Int) -> Cue {

@@ -1,19 +1,19 @@
 import ./geometry { Vector }
 import ./helpers { each_shape }
 import ./layout { lay_out }
+import ./loop_length { LoopLength }
 import ./motion { Track }
 import ./print_shape { PrintShape }
 import ./station { Kind }
 import ./svg_file { turn_between }
-import ./timetable { LoopSeconds }
 
 fn with_every_part(
   seed: Int,
-  seconds: LoopSeconds,
+  length: LoopLength,
   crowd: Crowd,
   shape: PrintShape = :classic,
 ) -> Machine {
-  Machine(lay_out(Kind.all, seed, shape), seconds, crowd)
+  Machine(lay_out(Kind.all, seed, shape), length, crowd)
 }
 
 // The smallest turn that leaves a figure's spinning piece looking the same.
@@ -47,7 +47,7 @@ fn landmarks(shape: Shape) -> List<Vector> {
 
 test "a spinning piece is drawn with the symmetry that it needs to loop" {
   var checked = Set<Text>()
-  for figure in figures(with_every_part(1, 4, :downpour), :downpour, 1) {
+  for figure in figures(with_every_part(1, LoopLength.whole(4), :downpour), :downpour, 1) {
     for i, piece in figure.pieces {
       turn = symmetry(figure.name, i)
       if turn == 360.0 { continue }
@@ -70,14 +70,14 @@ fn looks_the_same(one: Pose, other: Pose, turn: F64) -> Bool {
 
 test "after one loop, every piece is back, or has a twin in its place" (
   seed: u8,
-  seconds: LoopSeconds,
+  length: LoopLength,
   crowd: Crowd,
   now: u32,
   shape: PrintShape,
 ) {
-  machine = with_every_part(seed, seconds, crowd, shape: shape)
+  machine = with_every_part(seed, length, crowd, shape: shape)
   for figure in figures(machine, crowd, seed) {
-    (before, after) = (cue(machine, figure, now), cue(machine, figure, now + seconds * 1000))
+    (before, after) = (cue(machine, figure, now), cue(machine, figure, now + length.time()))
     for i, piece in figure.pieces {
       expect figure.pieces.any(twin => {
         looks_the_same(piece.pose(before), twin.pose(after), symmetry(figure.name, i))
@@ -100,11 +100,11 @@ fn seen_by_pieces(machine: Machine, stage: Size, drop: Drop, elapsed: Int) -> Li
 
 test "every mechanism is drawn where its drop is" (
   seed: u8,
-  seconds: LoopSeconds,
+  length: LoopLength,
   crowd: Crowd,
   shape: PrintShape,
 ) {
-  machine = with_every_part(seed, seconds, crowd, shape: shape)
+  machine = with_every_part(seed, length, crowd, shape: shape)
   for drop in machine.drizzle.drops()[..machine.drizzle.rhythm.size + 1] {
     for elapsed in [0, 250, 499] {
       // It's in the scoop's bowl, and on top of the seesaw's plank.
@@ -132,7 +132,7 @@ test "every mechanism is drawn where its drop is" (
 }
 
 test "a drop leaves the seesaw at the very end of the plank that's drawn" {
-  machine = with_every_part(1, 4, :mist)
+  machine = with_every_part(1, LoopLength.whole(4), :mist)
   plank = part(machine, 2).pieces[1].shapes.first_where(shape => shape.fill == Ink.glass)
     else panic("the seesaw has no plank")
   leaving = seen_by_pieces(machine, 2, Drop { lap: 0, slot: 0 }, 650)[1]
@@ -141,7 +141,7 @@ test "a drop leaves the seesaw at the very end of the plank that's drawn" {
 
 // A pulley has to look the same after each beat, so it can only roughly keep pace with its chain.
 test "the lift's pulleys turn with the buckets that go round them" (seed: u8, shape: PrintShape) {
-  machine = with_every_part(seed, 4, :mist, shape: shape)
+  machine = with_every_part(seed, LoopLength.whole(4), :mist, shape: shape)
   for (pulley, from) in [(2, 700), (1, machine.stages()[0].trip.delay - 450)] {
     seen = [from, from + 200, from + 400].map(elapsed => {
       seen_by_pieces(machine, 0, Drop { lap: 0, slot: 0 }, elapsed)[pulley]
@@ -155,10 +155,10 @@ fn rail(figure: Figure) -> Track { Track(landmarks(figure.pieces[0].shapes[0])) 
 
 test "a drop that would be early gets a longer rail, or a cup that opens for it" (
   seed: u8,
-  seconds: LoopSeconds,
+  length: LoopLength,
   shape: PrintShape,
 ) {
-  machine = with_every_part(seed, seconds, :downpour, shape: shape)
+  machine = with_every_part(seed, length, :downpour, shape: shape)
   for i, stage in machine.stages() {
     route = machine.layout.routes[i]
     straight = Figure { name: "Chute", pieces: [still(route.chute().shapes(0, :warm))] }
@@ -180,7 +180,7 @@ test "a drop that would be early gets a longer rail, or a cup that opens for it"
 }
 
 test "a drop rolls on the rail that's drawn" {
-  machine = with_every_part(each(1..4), 4, :mist, shape: each_shape())
+  machine = with_every_part(each(1..4), LoopLength.whole(4), :mist, shape: each_shape())
   for i, stage in machine.stages() {
     drawn = rail(chute(machine, i))
     points = List.filled_by(1001, step => drawn.at(F64(step) / 1000.0))
@@ -197,7 +197,7 @@ test "a drop rolls on the rail that's drawn" {
 test "a cup's flap is shut whenever a drop is resting on it, even one that has queued" {
   var queues = 0
   for seed in 1..4 {
-    machine = with_every_part(seed, 8, :downpour)
+    machine = with_every_part(seed, LoopLength.whole(8), :downpour)
     for i, stage in machine.stages() {
       if stage.remedy is not :waiting_cup(_) { continue }
       if stage.remedy.cup_time() > 1500 { queues += 1 }
@@ -217,10 +217,10 @@ test "a cup's flap is shut whenever a drop is resting on it, even one that has q
 
 test "a bucket is level as it takes its drop, and tipped as it lets go" (
   seed: u8,
-  seconds: LoopSeconds,
+  length: LoopLength,
   shape: PrintShape,
 ) {
-  machine = with_every_part(seed, seconds, :mist, shape: shape)
+  machine = with_every_part(seed, length, :mist, shape: shape)
   for stage in [0, 3] {
     (figure, timing) = (part(machine, stage), machine.stages()[stage])
     tilts = [400, timing.trip.delay - 1].map(elapsed => {
@@ -234,8 +234,7 @@ test "a bucket is level as it takes its drop, and tipped as it lets go" (
 }
 
 test "the picture has every part and chute, and a cup just where a drop waits" (design: Design) {
-  machine =
-    Machine(lay_out(design.parts, design.seed, design.shape), design.loop_seconds, design.crowd)
+  machine = Machine(lay_out(design.parts, design.seed, design.shape), design.length, design.crowd)
   drawn = figures(machine, design.crowd, design.seed)
   for i, stage in machine.stages() {
     expect drawn.has(part(machine, i)) and drawn.has(chute(machine, i))
@@ -244,7 +243,7 @@ test "the picture has every part and chute, and a cup just where a drop waits" (
 }
 
 test "a thrown drop follows the dotted arc, and comes down tail up" (seed: u8, shape: PrintShape) {
-  machine = with_every_part(seed, 4, :mist, shape: shape)
+  machine = with_every_part(seed, LoopLength.whole(4), :mist, shape: shape)
   trails = backdrop.scaffolding(machine.layout).pieces[0].shapes[1]
   dots = landmarks(line(trails.path.replace("h0.1", "")))
   drop = Drop { lap: 0, slot: 0 }
@@ -260,7 +259,7 @@ test "a thrown drop follows the dotted arc, and comes down tail up" (seed: u8, s
 }
 
 test "a drop's tail doesn't flip round between two frames as the wheel starts to lift it" {
-  machine = Machine(lay_out([:scoop, :seesaw, :wheel], 5, :classic), 4, :shower)
+  machine = Machine(lay_out([:scoop, :seesaw, :wheel], 5, :classic), LoopLength.whole(4), :shower)
   drop = Drop { lap: 0, slot: 0 }
   expect turn_between(drop_pose(machine, drop, 15_953), drop_pose(machine, drop, 15_970)) < 45.0
 }
@@ -269,8 +268,7 @@ test "a drop's tail doesn't flip round between two frames as the wheel starts to
 test "all round the circuit, a drop's tail trails behind it and swings without a jump" (
   design: Design,
 ) {
-  machine =
-    Machine(lay_out(design.parts, design.seed, design.shape), design.loop_seconds, design.crowd)
+  machine = Machine(lay_out(design.parts, design.seed, design.shape), design.length, design.crowd)
   poses = List.filled_by(machine.drizzle.timetable.circuit_time() + 100, now => {
     drop_pose(machine, Drop { lap: 0, slot: 0 }, now)
   })
@@ -288,7 +286,7 @@ test "all round the circuit, a drop's tail trails behind it and swings without a
 }
 
 test "two drops that queue in a cup overlap the same way round in every loop" {
-  machine = Machine(lay_out([:scoop, :seesaw, :wheel], 5, :classic), 8, :downpour)
+  machine = Machine(lay_out([:scoop, :seesaw, :wheel], 5, :classic), LoopLength.whole(8), :downpour)
   mug = waiting_cup(machine, 1)
 
   // Their heights, from the one that's drawn first to the one that's drawn over it.
@@ -305,8 +303,7 @@ test "two drops that queue in a cup overlap the same way round in every loop" {
 
 // A tail is 18 long, and reaches inside another drop's outline if their middles are under 27 apart.
 test "any two drops that overlap are drawn in the same order a loop later" (design: Design) {
-  machine =
-    Machine(lay_out(design.parts, design.seed, design.shape), design.loop_seconds, design.crowd)
+  machine = Machine(lay_out(design.parts, design.seed, design.shape), design.length, design.crowd)
   drops = machine.drizzle.drops()
   for now in 0..machine.loop_time() by 50 {
     before = drops.map(drop => machine.position(drop, now))

@@ -1,4 +1,5 @@
 // When each part of a circuit takes its drop. All times are whole milliseconds, so nothing drifts.
+import ./loop_length { LoopLength }
 
 // The parts are geared together, and can only take a drop on a beat.
 pub const beat = 500
@@ -8,8 +9,6 @@ pub const beat = 500
 pub const shortest_wait = 800
 
 const most_spare_beats = 4
-
-pub type LoopSeconds = Int where 2 <= it <= 8
 
 pub fn seconds(time: Int) -> Text { "{(F64(time) / 1000.0).to_fixed(2)} s" }
 
@@ -64,7 +63,7 @@ spec fn has_room(remedy: Remedy) -> Bool {
 }
 
 pub type Timetable {
-  pub readonly loop_seconds: LoopSeconds,
+  pub readonly length: LoopLength,
   pub readonly loops: Int,
   pub readonly stages: List<Stage>,
 }
@@ -74,21 +73,21 @@ pub type Timetable {
   claim every later in 0..@stages.size {
     every earlier in 0..later { @stages[earlier].end <= @stages[later].start }
   }
-  claim @stages[@stages.size - 1].end == @loops * @loop_seconds * 1000
+  claim @stages[@stages.size - 1].end == @loops * @length.beats * 500
   // A drop reaches each part just as that part takes it, which is on a beat.
   claim every stage in @stages { is_punctual(stage) and stage.start % 500 == 0 }
   claim every stage in @stages { has_room(stage.remedy) }
 
 // It takes four stages to use up the most time that can be left over in the last loop.
-pub fn Timetable.new(trips: [Trip], loop_seconds: LoopSeconds) -> Timetable {
+pub fn Timetable.new(trips: [Trip], length: LoopLength) -> Timetable {
   require trips.size >= 4
-  claim result.loop_seconds == loop_seconds and result.stages.size == trips.size
+  claim result.length == length and result.stages.size == trips.size
   claim every i in 0..trips.size { result.stages[i].trip == trips[i] }
 
   // One loop fewer wouldn't be enough.
-  claim (result.loops - 1) * loop_seconds * 1000 < trips.sum(beats_needed) * beat
+  claim (result.loops - 1) * length.beats * 500 < trips.sum(beats_needed) * beat
 
-  loop_beats = loop_seconds * 2
+  loop_beats = length.beats
   needed = trips.sum(beats_needed)
   loops = needed.ceil_div(loop_beats)
   var spare = loops * loop_beats - needed
@@ -112,7 +111,7 @@ pub fn Timetable.new(trips: [Trip], loop_seconds: LoopSeconds) -> Timetable {
     start = end
   }
 
-  Timetable { loop_seconds, loops, stages }
+  Timetable { length, loops, stages }
 }
 
 fn beats_needed(trip: Trip) -> Int { (trip.delay + trip.travel).ceil_div(beat) }
@@ -127,7 +126,7 @@ fn share_of(spare: Int, stages_left: Int) -> Int {
   max(min(wanted, spare), spare - most_spare_beats * (stages_left - 1))
 }
 
-pub fn Timetable.loop_time(self) -> Int { @loop_seconds * 1000 }
+pub fn Timetable.loop_time(self) -> Int { @length.time() }
 
 // How long a drop takes to go all the way round.
 pub fn Timetable.circuit_time(self) -> Int {

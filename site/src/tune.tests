@@ -1,9 +1,10 @@
+import ./loop_length { LoopLength }
 import ./timetable { Timetable, Trip }
 
 test "each part sounds once for each drop that it takes" {
   // The parts take their drop at 0, 1, 2.5 and 4.5 seconds, and the loop is 4 seconds long.
   trips = [1000, 1500, 2000, 3500].map(time => Trip { delay: 500, travel: time - 500 })
-  mist = Drizzle(Timetable(trips, 4), :mist)
+  mist = Drizzle(Timetable(trips, LoopLength.whole(4)), :mist)
   var heard = List<(Int, Int)>()
   for now in 20..=4000 by 20 {
     for note in notes(mist, now - 20, now) { heard.push((now, note.round().to_int_clamped())) }

@@ -5,11 +5,11 @@ import ./design { Design, Handful, Seed, seed_count }
 import ./drizzle { Crowd }
 import ./inks { Palette }
 import ./layout { lay_out }
+import ./loop_length { LoopLength }
 import ./machine { Machine }
 import ./print_shape { PrintShape }
 import ./scene
 import ./station { Kind }
-import ./timetable { LoopSeconds }
 
 pub live chosen = design.from_link(name => router.query(name) else "")
 
@@ -20,7 +20,7 @@ pub live shape = @chosen.shape
 live grown = lay_out(@parts, @seed, @shape)
 pub live layout_key = "{@seed} {@shape.name} {@parts.map(kind => kind.name).join(" ")}"
 
-pub live built = Machine(@grown, @chosen.loop_seconds, @chosen.crowd)
+pub live built = Machine(@grown, @chosen.length, @chosen.crowd)
 pub live figures = scene.figures(@built, @chosen.crowd, @seed)
 
 // Changes that share a `gesture` are undone together.
@@ -48,9 +48,7 @@ pub fn move(from: Size, to: Size) {
 
 fn without(position: Size) -> List<Kind> { @parts[..position] + @parts[position + 1..] }
 
-pub fn set_loop(loop_seconds: LoopSeconds) {
-  choose(Design { ..@chosen, loop_seconds }, gesture: "loop")
-}
+pub fn set_loop(length: LoopLength) { choose(Design { ..@chosen, length }, gesture: "loop") }
 
 pub fn set_crowd(crowd: Crowd) { choose(Design { ..@chosen, crowd }) }
 pub fn set_palette(palette: Palette) { choose(Design { ..@chosen, palette }) }
