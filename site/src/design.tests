@@ -1,7 +1,7 @@
 // People keep links, so a link has to go on drawing the machine that it drew when it was shared.
-// The answers here were recorded from the page as it first landed, and those with a shape when
-// shapes did. If a change alters one, it has broken those links. Don't record them again: give new
-// links a field that asks for the new ways.
+// The answers here were recorded from the page as it first landed, and those with a shape or a
+// half second when those did. If a change alters one, it has broken those links. Don't record them
+// again: give new links a field that asks for the new ways.
 import crc
 import ./figure { pair }
 import ./layout { lay_out }
@@ -25,6 +25,14 @@ test "a link holds the whole design" (design: Design) {
 test "a link with no fields keeps its design" {
   expect "{read_link("").link()}"
     == "?parts=scoop-wheel-seesaw-screw-umbrella-boot&loop=4&crowd=shower&inks=fairground&no=5"
+}
+
+// This was recorded before there were half seconds.
+test "a surprise picks the same whole lengths that it always has" {
+  surprises = List.filled_by(seed_count, i => surprise(i + 1, :classic))
+  expect Set.of(surprises.map(design => design.length.time())).size == 6
+  expect surprises.all(design => design.length.is_whole() and design.length.time() >= 3000)
+  expect crc.crc32(0, surprises.map(design => "{design.link()}").join(" ")).hex(8) == "ef3f3d72"
 }
 
 // All that makes a link's machine the one that it is. How each part is drawn is free to change.
@@ -160,4 +168,25 @@ test fingerprint_of_shape {
   "wide", 10   => "a0b45303"
   "wide", 11   => "e2837c14"
   "wide", 12   => "e4f5203c"
+}
+
+// This sums up sixteen links of one length, with each crowd in each shape.
+fn fingerprint_of_length(seconds: Str) -> Text {
+  var prints = List<Text>()
+  for shape in ["classic", "square", "tall", "wide"] {
+    for crowd in ["mist", "drizzle", "shower", "downpour"] {
+      prints.push(fingerprint("?loop={seconds}&crowd={crowd}&no={1 + prints.size}&shape={shape}"))
+    }
+  }
+
+  crc.crc32(0, prints.join(" ")).hex(8)
+}
+
+test fingerprint_of_length {
+  "2.5" => "2e819ebf"
+  "3.5" => "8a73c390"
+  "4.5" => "9dafd424"
+  "5.5" => "d67f0410"
+  "6.5" => "4c6a9581"
+  "7.5" => "dcce9be8"
 }
