@@ -51,26 +51,27 @@ async function compare(frameIndex, screenshot, width, height) {
 }
 
 await withTab(async tab => {
-  for (const [link, width, height, frames] of [
+  for (const [link, width, height, frames, frameTime = 40] of [
     ["", 780, 650, 100],
     ["?parts=screw-umbrella-boot&loop=2&inks=blueprint&no=77&shape=square", 720, 720, 50],
     ["?parts=scoop-seesaw-wheel&loop=2&crowd=downpour&inks=midnight&no=5&shape=tall", 540, 960, 50],
     ["?parts=boot-scoop-screw-wheel&loop=2&inks=sherbet&no=9&shape=wide", 960, 540, 50],
+    ["?parts=scoop-seesaw-wheel&loop=3.5&inks=midnight&no=5", 780, 650, 70, 50],
   ]) {
     await tab.visit(link)
     await tab.click("Pause")
     const { bytes } = await tab.saveGif()
     const facts = await tab.run(openGif, bytes.toString("base64"))
-    assert.deepEqual(facts, [width, height, frames, 40_000, "Infinity"])
+    assert.deepEqual(facts, [width, height, frames, frameTime * 1000, "Infinity"])
 
     for (const frame of [0, 25, frames - 1]) {
-      await tab.run(showMoment, frame * 40, width, height)
+      await tab.run(showMoment, frame * frameTime, width, height)
       const { data } = await tab.send("Page.captureScreenshot")
       const own = await tab.run(compare, frame, data, width, height)
       const next = await tab.run(compare, (frame + 1) % frames, data, width, height)
 
       // The page rounds its numbers and hints its letters, which shifts a few edges. A frame that's
-      // 40 ms out has to be told from the right one.
+      // one step out has to be told from the right one.
       const report = `frame ${frame} of "${link}": ${JSON.stringify({ own, next })}`
       assert(own.flat === 0 && own.scene < 100 && own.caption < 800, report)
       assert(next.flat > 0 && next.scene > 5000, report)

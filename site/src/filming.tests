@@ -18,9 +18,9 @@ fn saved_gif(tab: BrowserTab) -> TestFile {
   tab.downloads().last() else panic("no file was saved")
 }
 
-fn is_one_loop(movie: Movie, width: Int, height: Int, frames: Int) {
+fn is_one_loop(movie: Movie, width: Int, height: Int, frames: Int, frame_time: Int = 40) {
   expect (movie.width, movie.height, movie.frames.size) == (width, height, frames)
-  expect movie.repeats_for_ever and movie.frames.all(frame => frame.duration == 40)
+  expect movie.repeats_for_ever and movie.frames.all(frame => frame.duration == frame_time)
 }
 
 fn pixels_changed(movie: Movie, from: Int, to: Int) -> Int {
@@ -30,6 +30,14 @@ fn pixels_changed(movie: Movie, from: Int, to: Int) -> Int {
   }
 
   changed
+}
+
+// The step from the last frame to the first is as large as those on either side of it.
+fn has_no_seam(movie: Movie) {
+  count = movie.frames.size
+  steps = [count - 2, count - 1, 0].map(from => pixels_changed(movie, from, (from + 1) % count))
+  [before, seam, after] = steps else panic("there should be three steps")
+  expect seam > 5000 and [before, after].all(step => (seam - step).abs() < step / 10)
 }
 
 test "the opening machine's GIF is one loop, in its inks, with no seam" {
@@ -51,10 +59,16 @@ test "the opening machine's GIF is one loop, in its inks, with no seam" {
   // The caption is there, and its letters have soft edges.
   expect Set.of(movie.frames[0].pixels[band + 780 * 5..]).size > 5
 
-  // The step from the last frame to the first is as large as those on either side of it.
-  [before, seam, after] = [98, 99, 0].map(from => pixels_changed(movie, from, (from + 1) % 100))
-    else panic("there should be three steps")
-  expect seam > 5000 and [before, after].all(step => (seam - step).abs() < step / 10)
+  has_no_seam(movie)
+}
+
+test "a loop of 2.5 seconds gives 50 frames of 50 ms, with no seam, under the usual name" {
+  set_time_limit(240s)
+  file = saved_gif(open_quietly("/?loop=2.5"))
+  movie = play(file.body)
+  expect file.name == "the-patient-trickle-persuader.gif"
+  is_one_loop(movie, 780, 650, 50, frame_time: 50)
+  has_no_seam(movie)
 }
 
 test "a GIF has its shape's size, and says so in its name" {
@@ -87,6 +101,7 @@ test "the file is of the design as it was, however it's being played, and Cancel
   wait(200ms)
   tab.click("Midnight")
   tab.click("Regrow")
+  tab.type("Loop length", "2.5")
   tab.hover(css(".tiles"))
   expect tab.address().contains("inks=midnight") and progress(tab) < 100
   wait(long_enough)

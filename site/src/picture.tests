@@ -41,6 +41,7 @@ test "the saved file shows just what the page does, in each set of inks and each
     ("/?parts=scoop-screw-boot&loop=2&crowd=drizzle&inks=sherbet&no=2&shape=square", 500),
     ("/?parts=scoop-seesaw-wheel&loop=2&crowd=mist&inks=midnight&no=5&shape=tall", 1000),
     ("/?parts=umbrella-boot-wheel&loop=3&crowd=mist&inks=blueprint&no=8&shape=wide", 2950),
+    ("/?parts=wheel-screw-scoop&loop=2.5&crowd=shower&inks=sherbet&no=3", 2450),
   )
   tab = open_tab(link)
   tab.type("Moment in the loop", "{now}")

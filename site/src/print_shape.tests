@@ -139,6 +139,14 @@ test "the caption fits its band, with a margin at each side" {
   }
 }
 
+test "so does the longest small print, which has a half second in it" {
+  scoops = List.filled(12, "scoop").join("-")
+  tab = open_tab("/?parts={scoops}&loop=2.5&crowd=downpour&no=9990&shape=tall")
+  expect tab.texts(css(".facts")) == ["No. 9990 · 48 drops · once round in 24 loops of 2.5 seconds"]
+  band = tab.bounding_box(css(".picture > :nth-child(3) path:first-child"))
+  expect is_inside(tab.bounding_box(css(".facts")), band, margin: band.width / 20.0)
+}
+
 test "in a window of 1280 by 800, the print, its buttons and the shapes show without scrolling" {
   tab = open_tab("/?shape={each_shape().name}")
   for box in tab.bounding_boxes(css(".print, .toolbar button, [aria-label=Shape]")) {
