@@ -1,7 +1,6 @@
 // Choosing a loop length on the page.
 import test_tabs { BrowserTab, css, open_blank_tab, open_tab }
 import ./helpers { drop_count, frame, small }
-import ./svg_file
 
 with test_tabs
 
