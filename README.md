@@ -72,13 +72,17 @@ These are about the timing, which is in whole milliseconds. They hold for every 
 
 The proofs stop at the geometry. They say which path a drop is on, but not where that path goes, how a chute's time follows from its length, how far along its chute a drop is, or how high it sits in a cup. They give the time since a drop reached any point of the circuit, but don't say that a part's drawing asks about the right point, or what it does with the answer. Nor do they say that a machine can always be built.
 
+These are about how a loop length is written. That the control, the caption and the link use that text is only tested.
+
+- Each length is written as its seconds, with ".5" or with no point, and reads back as itself. Text is read as a half only if it's written just so, and as a whole length only if it's that whole number.
+
 These are about the steps that make a GIF.
 
-- Its moments start at 0, are 40 ms apart, and last exactly one loop. From each to the next, every drop moves 40 ms round the circuit. So it does from the last to the first, where another drop from its slot takes its place.
+- Its moments start at 0, are 40 ms apart, or 50 ms if the loop has a half second, and last exactly one loop. From each to the next, every drop moves that far round the circuit. So it does from the last to the first, where another drop from its slot takes its place.
 - Its colors include every ink. Each painted pixel gets the nearest of them, so one that's painted in an ink keeps exactly that ink, and one that's painted the same in two frames is the same in both.
 - A frame's changes, laid over the frame before, give exactly the new frame.
 
-Painting the frames, joining those steps up, compressing the changes and writing the file are only tested.
+Painting the frames, joining those steps up, compressing the changes and writing the file, with its frames' durations, are only tested.
 
 ### Only tested
 
@@ -92,10 +96,10 @@ Most of these are tried on generated machines, in every shape.
 - A chute really is longer by the time that it has to use up. A cup opens for its drop, and is shut whenever a drop rests on its flap.
 - Every moving piece, including the scenery, looks the same after one loop. So do the drops in a saved file. Two drops that overlap do so the same way round in every loop.
 - A saved file shows what the page does. Its movement is played back against the machine's all through the loop. For one machine in each set of inks and each shape, its shapes, colors, poses and caption are compared with the page's in Chromium. It has a frame every 25 ms, and goes straight from one to the next.
-- A GIF is read back by a player of the tests' own, and by Chromium's. In each shape, three of its frames are compared with pictures of the page. Its bytes don't depend on the window, the screen, the playback or later changes to the design, though they may differ between browsers and typefaces.
-- A GIF's size and time are only measured. The largest of 400 busy machines takes 8.5 MB, and the slowest that was timed takes 15 seconds on a computer with no graphics card.
+- A GIF is read back by a player of the tests' own, and by Chromium's. In each shape, and at one length with a half second, three of its frames are compared with pictures of the page. Its bytes don't depend on the window, the screen, the playback or later changes to the design, though they may differ between browsers and typefaces.
+- A GIF's size and time are only measured. The largest of 400 busy machines takes 8.5 MB, and the slowest that was timed takes 15 seconds on a computer with no graphics card. Those have loops of 8 seconds. At 7.5, that largest machine takes 6.5 MB.
 - The page says so, saves nothing and then recovers, if it has no canvas, no worker or no network for the worker's script, or if the canvas is lost or throws partway through.
-- A link goes on drawing the same machine, with the same name, layout, timing and scenery. design.tests has a record of 127 Classic links and 364 in the other shapes, which mustn't be recorded again to suit a change. A new way of growing machines needs a new field in the link.
+- A link goes on drawing the same machine, with the same name, layout, timing and scenery. design.tests has a record of 127 Classic links, 364 in the other shapes and 96 with a half second, which mustn't be recorded again to suit a change. A new way of growing machines needs a new field in the link. What Surprise me picks is recorded too, and so is the opening machine's saved print at each whole length.
 - The controls, the caption, the parts' numbers and the timetable, which page tests read back. A part that's moved by the keys keeps the focus, and a hidden tab goes on from about where it was.
 
 The notes, their times and the page's calls to play them are tested, but nobody has listened to them. Pinching hasn't been tried, and the rest of the parts' artwork was only checked by eye.
@@ -110,7 +114,7 @@ It's all in site/src, except for the scripts in test/, which try GIFs on the bui
 
 | | |
 |-|-|
-| Timing, with its claims | timetable, drizzle, machine and promises |
+| Timing, with its claims | loop_length, timetable, drizzle, machine and promises |
 | Parts, each with its movement and its drawing | parts/, station, chute and cup |
 | Layout | print_shape, route, branch, plot and layout, on geometry and motion |
 | The picture, as plain values | figure, inks, scene, backdrop, scenery and trimmings |
