@@ -59,30 +59,34 @@ Some machines, such as twelve seesaws in Wide, can't fill every shape. They only
 
 ### Proved
 
-These are about the timing, which is in whole milliseconds. They hold for every machine in every shape at every moment, short of the clock overflowing.
+**The timing.** These hold for every machine in every shape at every moment, short of the clock overflowing. Times are in whole milliseconds.
 
-- The circuit takes a whole number of loops, of the length that was asked for. After one loop, each drop's place in the circuit has been taken by a drop from the same slot of the rhythm.
-- The drops are listed slot by slot, so two from different slots come in the same order as the two that take their places. That they're drawn in that order is only tested.
-- The count of drops never changes. Each drop is listed once, is always somewhere in the circuit, and moves on through it without skipping.
-- No scoop holds two drops at once, and nor does a seesaw, an umbrella or a boot. Any two drops are at least a second apart.
+- The circuit takes a whole number of loops, of the length that was asked for.
+- After one loop, each drop's place has been taken by its twin: the drop that set off one loop after it.
+- So that the same one is on top in every loop, two drops are listed for drawing in the same order as their twins. That leaves out drops that are a whole number of loops apart.
+- The count of drops never changes. Each is always somewhere in the circuit, and goes round it without skipping.
+- No scoop holds two drops at once, and nor does a seesaw, an umbrella or a boot. Each drop is at least a second behind the one in front, though they may queue in a cup.
 - A part holds each drop from when it arrives until the part's fixed delay is up, and at no other time, whatever the loop and the crowding.
-- Parts take drops on a half-second beat. A stroke begins whenever a drop arrives, and only then, and it has a full second before the next.
-- A trip is timed by its own route: the arc, the straight chute and the fall. A drop is on its part, its arc and its chute in that order, for just the time that each was given, and then falls.
-- A drop that would be early loses exactly that much time. It gets a longer chute for less than 0.8 s, and otherwise a waiting cup, which holds it back for less than 2.5 s. Drops may queue in a cup.
+- Parts take drops on a half-second beat. A stroke, such as a scoop's swing, is due whenever a drop arrives and only then, and has a full second before the next.
+- From each part, a drop flies along an arc, rolls down a chute and falls, in that order. The timetable allows just the time for each.
+- A drop that would be early loses exactly that much time. It gets a longer chute for less than 0.8 s, and otherwise a waiting cup, which holds it back for less than 2.5 s.
 
-The proofs stop at the geometry. They say which path a drop is on, but not where that path goes, how a chute's time follows from its length, how far along its chute a drop is, or how high it sits in a cup. They give the time since a drop reached any point of the circuit, but don't say that a part's drawing asks about the right point, or what it does with the answer. Nor do they say that a machine can always be built.
+The proofs are about when things happen, and not about the picture. So it's only tested that:
 
-These are about how a loop length is written. That the control, the caption and the link use that text is only tested.
+- a machine can be built, and its paths join up;
+- a chute's length suits its time, and a drop moves smoothly along it and down through a cup;
+- each part and cup is drawn moving in time with its drop, so that a bowl or a bucket is there to catch it;
+- the drops are drawn in the order that they're listed, and the whole picture looks the same after one loop.
 
-- Each length is written as its seconds, with ".5" or with no point, and reads back as itself. Text is read as a half only if it's written just so, and as a whole length only if it's that whole number.
+**Writing a loop length.** Each length is written as its seconds, such as "2.5" or "3", and reads back as itself. A half is understood only if it's written just so, and no other number is taken for a whole length. It's only tested that the control, the caption, the link and the machine all use the same length.
 
-These are about the steps that make a GIF.
+**Three steps of making a GIF.**
 
-- Its moments start at 0, are 40 ms apart, or 50 ms if the loop has a half second, and last exactly one loop. From each to the next, every drop moves that far round the circuit. So it does from the last to the first, where another drop from its slot takes its place.
-- Its colors include every ink. Each painted pixel gets the nearest of them, so one that's painted in an ink keeps exactly that ink, and one that's painted the same in two frames is the same in both.
+- The moments for its frames start at 0, and fill exactly one loop. They're 40 ms apart, or 50 ms if the loop has a half second. Every drop moves on by that time from one to the next. So it does from the last back to the first, where the drop one loop ahead stands in for it.
+- Its colors include every ink, and each painted pixel gets the nearest of them. So a pixel that's painted in an ink keeps exactly that ink, and one that's painted the same in two frames comes out the same in both.
 - A frame's changes, laid over the frame before, give exactly the new frame.
 
-Painting the frames, joining those steps up, compressing the changes and writing the file, with its frames' durations, are only tested.
+The rest is only tested: reading each ink's color from its hex code, painting the frames, joining those steps up, compressing the changes, and writing the file with its frames' durations.
 
 ### Only tested
 
