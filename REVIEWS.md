@@ -25,3 +25,27 @@
 - **Saved files.** Four saved prints were looked at. A GIF has the same bytes after a double press, changes to the design partway through, or five cancels. Four busy GIFs took at most 8.5 MB and 14 seconds.
 
 No browser but Chromium was tried.
+
+## 2027-01-08, a second review, of f65e2de
+
+This one looked where the review above didn't, and **found no new bug.** The code hasn't changed since then, so that review's bug is still open.
+
+### For the owner to decide
+
+- **On a slow device, a busy GIF can take over 30 seconds.** With Chromium's processor slowed four times, to stand in for a phone, twelve bucket wheels with `loop=8&crowd=downpour&no=5&shape=tall` took 39 seconds, against 12 at full speed. The file was the same, and the opening machine took 16. README.md promises under 30 and names no device, though it says that the time is only measured.
+- **On a phone held sideways, the print is taller than the window.** At 844 × 390 it's about 510 pixels tall, so the whole machine can't be seen at once by scrolling.
+- **On the narrowest phones, the tiles' names run into each other.** At 320 × 568, with bucket wheels as parts 10 to 12, each one's number is printed over the end of the name before it.
+- **Some artwork overlaps a little, besides the duck.** A cup's flap opens behind the screw or the scoop below it. Now and then, gears run into other gears or behind a part, a tulip touches the lift's shelf, or a scoop's weight clips the shelf above it.
+
+### What was tried, and found sound
+
+- **A search for a GIF over 10 MB.** 60,000 designs, most of them full of wheels, were ranked by how much moves, and the busiest were saved. The largest is 8.97 MB, for seven bucket wheels with `loop=8&crowd=downpour&inks=blueprint&no=7664&shape=tall`. That's more than the 8.5 MB that README.md and test/largest_gifs.mjs know of, but within the limit.
+- **GIFs in another reader.** Go's decoder read 52, one for each length in each shape. Each has the right size, lasts exactly one loop, and changes about as many pixels at its seam as between other frames. One that was made in a hidden tab had the usual bytes.
+- **Saved prints, pixel by pixel.** 150 random ones were played in Chromium, and compared across their seam and with the page at a random moment. None has a seam. The largest difference from the page is a boot in mid-kick, a few pixels out between two of the file's frames.
+- **The page against native code,** which is what most tests run. 1,500 designs have the same frame, parts, cups, scenery and count of drops in both. None took the page a second to grow, and its memory stayed level over 400 changes.
+- **Drawn shapes against each other,** on 2,064 random machines at nine moments each. No chute touches another, or a part that it doesn't join.
+- **Touch:** scrolling from the print and from a tile, a part's menu, and moving a part by a long press.
+- **Keys and mouse:** filling and emptying the machine, double-clicking in a menu, Tab or Surprise me with a part lifted, reloading in a run of presses, leaving the page and coming back, and zoom with full screen.
+- **Settings:** dark mode, forced colors and reduced motion. The busiest machine's sound peaks at about a quarter of full scale, so it doesn't clip.
+
+Again, no browser but Chromium was tried, touch was emulated, and nobody listened to the sound.
