@@ -57,3 +57,36 @@ test "a cup's row names the part that it hangs over" {
   tab.visit("/?parts=scoop-seesaw-wheel&loop=6&no=5")
   expect column(tab, 6).last() == "A waiting cup over the lift"
 }
+
+// `texts` gives a cell's words even if they're cut off.
+fn is_whole(tab: BrowserTab) {
+  for box in [css("th, td"), css(".data-table"), css("html")] {
+    expect not tab.overflows_horizontally(box)
+  }
+}
+
+test "the opening machine's rows are whole on a computer" {
+  tab = open_tab("/")
+  tab.click("Pause")
+  for (width, height) in [(900, 700), (1024, 768), (1366, 768), (1920, 1080)] {
+    tab.resize(width, height)
+    expect column(tab, 1)[1] == "1. Scoop"
+    expect column(tab, 6)
+      == ["A longer chute", "A waiting cup over 2. Bucket wheel"]
+        + List<Text>.filled(5, "A longer chute")
+    is_whole(tab)
+  }
+}
+
+test "so are a full machine's, on a phone too" {
+  six = "scoop-wheel-seesaw-screw-umbrella-boot"
+  tab = open_tab("/?parts={six}-{six}&loop=8&no=2")
+  tab.click("Pause")
+  for (width, height) in [(1366, 768), (844, 390), (320, 568)] {
+    tab.resize(width, height)
+    expect tab.texts(css("tbody tr", showing: "59.500 s"))
+      == ["10. Screw 59.500 s 2.000 s 1.928 s 1.072 s A waiting cup over 11. Umbrella"]
+    expect column(tab, 6).size == 13 and tab.count(css("td"), showing: "A waiting cup") == 6
+    is_whole(tab)
+  }
+}
