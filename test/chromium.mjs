@@ -94,6 +94,13 @@ export async function withTab(steps) {
         await until("the page", 30, () => tab.run(() => document.querySelector(".picture") !== null))
       },
 
+      async resize(width, height) {
+        await tab.send("Emulation.setDeviceMetricsOverride", {
+          width, height, deviceScaleFactor: 1, mobile: false,
+        })
+        await tab.run(() => new Promise(requestAnimationFrame))
+      },
+
       click: label => tab.run(label => {
         [...document.querySelectorAll("button")]
           .find(button => (button.ariaLabel ?? button.textContent.trim()) === label).click()
@@ -105,9 +112,7 @@ export async function withTab(steps) {
       },
     }
 
-    await tab.send("Emulation.setDeviceMetricsOverride", {
-      width: 1280, height: 1000, deviceScaleFactor: 1, mobile: false,
-    })
+    await tab.resize(1280, 1000)
     await steps(tab)
   } finally {
     send("Browser.close")
