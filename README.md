@@ -18,6 +18,12 @@ Pick some scoops, seesaws, bucket wheels, screws, umbrellas and boots, and the p
 
 The design is kept in the address, so a link shares it and Back undoes a change.
 
+### Small windows
+
+These hold in any window that's at least 320 pixels wide.
+
+- **The timetable's headings and cells are whole,** and wrap if they have to. Neither it nor the page scrolls sideways. Up to 768 pixels wide, each row is a card, with its part as the title and the other five headings beside their cells.
+
 ### Half seconds
 
 A length is written "2.5 seconds" or "3 seconds", and in a link as `loop=2.5` or `loop=3`. A half has to be written just so, and `2.50`, `2,5` or `3.0` gives 4 seconds. The control, the caption and the link always give the same length. The page opens at 4 seconds, and Surprise me picks a whole length from 3 to 8. A whole length has the link, the machine and the saved files that it had before there were halves.

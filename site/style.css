@@ -147,6 +147,9 @@ button:enabled:hover > .thumbnail, [aria-expanded=true] > .thumbnail { border-co
 .ledger { grid-area: ledger; margin-top: 0.75rem; padding: 1.25rem; background: var(--background); border-radius: 0.75rem }
 .ledger h2 { font-size: 1.25rem }
 .ledger > header p { font-size: 0.875rem }
+.ledger th, .ledger td:not(.numeric) { white-space: normal }
+.ledger th { padding-block: 0.25rem }
+.ledger th:first-child { min-width: 6.5rem }
 
 @media (width < 56rem) {
   main {

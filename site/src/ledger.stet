@@ -52,7 +52,9 @@ pub view Ledger() {
     time_column("early", "Would be early by"),
     data_table.column("remedy", "So it gets", sortable: false),
   ]
-  live table = data_table.table(rows(workshop.built), row => row.part, @columns, is_paged: false)
+
+  // The rows all fit on one page. An unpaged table's columns would take no account of their words.
+  live table = data_table.table(rows(workshop.built), row => row.part, @columns)
   live timing = workshop.built.drizzle.timetable
 
   <section class="ledger">
