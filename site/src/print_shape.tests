@@ -166,3 +166,46 @@ test "on a phone nothing overflows, the print leaves room for the controls, and 
   tab.click("Save GIF")
   expect becomes_true(30s, () => tab.downloads().size == 2)
 }
+
+fn print_height(tab: BrowserTab) -> F64 { tab.bounding_box(css(".picture")).height }
+
+test "on a phone held sideways, the print is no taller than the window" {
+  shape = each_shape()
+  tab = open_tab("/")
+  tab.click("Pause")
+  tab.resize(844, 390)
+  tab.click(shape.label)
+  expect 300.0 <= print_height(tab) <= 390.0 and shows(tab, shape)
+  for (width, height) in [(667, 375), (932, 430), (568, 320)] {
+    tab.resize(width, height)
+    expect print_height(tab) <= F64(height) and shows(tab, shape)
+  }
+}
+
+// These were measured before the print could shrink to fit.
+test "on an upright phone, and in a window that's 600 tall or more, the print keeps its size" {
+  shape = each_shape()
+  tab = open_tab("/?shape={shape.name}")
+  tab.click("Pause")
+  for (width, height, by_shape) in [
+    (1366, 768, [644.0, 644.0, 644.0, 434.7]),
+    (932, 600, [410.0, 476.0, 476.0, 276.8]),
+    (844, 600, [506.7, 524.0, 533.3, 342.0]),
+    (390, 844, [298.3, 358.0, 422.0, 201.4]),
+    (375, 553, [285.8, 343.0, 533.3, 192.9]),
+    (320, 568, [240.0, 284.0, 284.0, 162.0]),
+  ] {
+    tab.resize(width, height)
+    expect (print_height(tab) - by_shape[Int(shape)]).abs() < 0.1
+  }
+}
+
+test "on an upright phone, the print stays in view while the controls scroll under it" {
+  tab = open_tab("/?shape={each_shape().name}")
+  tab.click("Pause")
+  tab.resize(390, 844)
+  before = tab.bounding_box("Regrow").y
+  tab.scroll_by(css(".masthead"), 0.0, 600.0)
+  expect (before - tab.bounding_box("Regrow").y).round() == 600.0
+  expect tab.bounding_box(css(".print")).y == 0.0
+}
