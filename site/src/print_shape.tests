@@ -209,3 +209,27 @@ test "on an upright phone, the print stays in view while the controls scroll und
   expect (before - tab.bounding_box("Regrow").y).round() == 600.0
   expect tab.bounding_box(css(".print")).y == 0.0
 }
+
+// The page is rearranged at a width of 896, and for a window that's over 1.5 times as tall as wide.
+test "in any window, the whole print can be scrolled into view, and is as large as there's room for" {
+  set_time_limit(240s)
+  shape = each_shape()
+  tab = open_tab("{small}&shape={shape.name}")
+  tab.click("Pause")
+  for width in [320, 375, 568, 895, 896, 2560] {
+    for height in [300, 390, 450, 480, 481, 530, 600] {
+      tab.resize(width, height)
+      tab.hover(css(".masthead"))
+      tab.scroll_by(css(".masthead"), 0.0, tab.bounding_box(css(".print")).y.floor())
+      picture = tab.bounding_box(css(".picture"))
+      window = BoundingBox { x: 0, y: 0, width: F64(width), height: F64(height) }
+      expect is_inside(picture, window) and shows(tab, shape)
+
+      // The mat takes up to 20 pixels. An upright phone's print leaves room for the controls, and
+      // one that's over 435 tall may leave room for its buttons.
+      easel = tab.bounding_box(css(".toolbar"))
+      spare = min(window.height - picture.height, easel.width - picture.width)
+      expect spare < 20.1 or 3 * width < 2 * height or picture.height > 435.0
+    }
+  }
+}
