@@ -34,12 +34,15 @@ main {
 
 .easel { grid-area: easel; display: grid; gap: 0.75rem }
 
-/* Every shape has the same easel, so that choosing one doesn't move the controls. */
+/* Every shape has the same easel, so that choosing one doesn't move the controls. However low the
+   window is, the print fits in it, with its mat. */
 .print {
+  --mat-width: 0.625rem;
   --tallest: max(27.3rem, 100dvh - 7.75rem);
-  width: min(100%, var(--tallest) * var(--ratio) + 1.25rem);
+  --widest-that-fits: calc((100dvh - 2 * var(--mat-width)) * var(--ratio) + 2 * var(--mat-width));
+  width: min(100%, var(--tallest) * var(--ratio) + 1.25rem, var(--widest-that-fits));
   margin-inline: auto;
-  padding: 0.625rem;
+  padding: var(--mat-width);
   background: var(--mat);
   box-shadow: 0 1px 2px #0003, 0 12px 28px -10px #0005;
 }
@@ -163,7 +166,7 @@ button:enabled:hover > .thumbnail, [aria-expanded=true] > .thumbnail { border-co
   }
 
   .easel { display: contents }
-  .print { --tallest: max(32rem, 100dvh - 7.75rem); padding: 0.25rem }
+  .print { --mat-width: 0.25rem; --tallest: max(32rem, 100dvh - 7.75rem) }
   .toolbar { justify-content: center }
   .ledger { padding: 0.75rem }
 }
