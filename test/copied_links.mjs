@@ -19,6 +19,19 @@ async function changeLengthThenPress(changes, pause, labels) {
   }
 }
 
+// This does too. It gives the picture's name and frame, the controls and the timetable.
+function designOnShow() {
+  const picture = document.querySelector(".picture")
+  const shown = document.querySelectorAll(".tile, #loop-note, .controls [aria-pressed=true], td")
+  return [picture.ariaLabel, picture.getAttribute("viewBox"), ...[...shown].map(it => it.ariaLabel ?? it.textContent)]
+}
+
+// So does this. It makes the clipboard slow to answer, as it is while a browser asks for permission.
+function delayClipboard() {
+  const write = navigator.clipboard.writeText.bind(navigator.clipboard)
+  navigator.clipboard.writeText = text => write(text).then(() => new Promise(done => setTimeout(done, 1000)))
+}
+
 async function copied(tab) {
   await until("a copy", 30, () => tab.run(() => document.body.innerText.includes("Link copied.")))
   return tab.run(() => navigator.clipboard.readText())
@@ -39,4 +52,33 @@ await withTab(async tab => {
     assert.equal(await copied(tab), link)
     await until("the address bar", 30, async () => await tab.run(() => location.href) === link)
   }
+
+  async function copiesWhatsOnShow(what, steps) {
+    await tab.visit("?parts=scoop-seesaw-wheel")
+    await tab.click("Pause")
+    await steps()
+    const link = new URL(await copied(tab))
+    const shown = await tab.run(designOnShow)
+    await tab.visit(link.search)
+    assert.deepEqual(await tab.run(designOnShow), shown, `after ${what}, the link opens another design`)
+  }
+
+  await copiesWhatsOnShow("no change", () => tab.click("Copy link"))
+  for (const control of ["Regrow", "Surprise me", "Add Boot", "Mist", "Sherbet", "Tall"]) {
+    await copiesWhatsOnShow(control, () => tab.run(changeLengthThenPress, 60, 0, [control, "Copy link"]))
+  }
+
+  await copiesWhatsOnShow("Back", async () => {
+    await tab.run(changeLengthThenPress, 60, 0, ["Sherbet"])
+    await tab.run(() => new Promise(arrived => {
+      addEventListener("popstate", () => arrived())
+      history.back()
+    }))
+    await tab.click("Copy link")
+  })
+
+  await copiesWhatsOnShow("a second press while the clipboard is busy", async () => {
+    await tab.run(delayClipboard)
+    for (const label of ["Copy link", "Sherbet", "Copy link"]) await tab.click(label)
+  })
 })
