@@ -16,7 +16,7 @@ Pick some scoops, seesaws, bucket wheels, screws, umbrellas and boots, and the p
 - **Under the print,** you can pause, slide through the loop, slow it down, turn on sound, or save the print. Save print gives an SVG file that keeps moving when it's opened in a browser, and Save GIF gives a loop to post. Pinch or double-click the print to zoom.
 - **The timetable** lists a waiting cup on the row of the trip that it lengthens, and names the part that it hangs over.
 
-The design is kept in the address, so a link shares it and Back undoes a change.
+The design is kept in the address, so a link shares it and Back undoes a change. Copy link always gives the design that's on the page when it's pressed. After a flurry of changes, such as dragging Loop length to and fro for several seconds, the address bar may take half a second to catch up, and Back may undo the changes made in that time together.
 
 ### Small windows
 
@@ -27,7 +27,7 @@ These hold in any window that's at least 320 pixels wide.
 
 ### Half seconds
 
-A length is written "2.5 seconds" or "3 seconds", and in a link as `loop=2.5` or `loop=3`. A half has to be written just so, and `2.50`, `2,5` or `3.0` gives 4 seconds. The control, the caption and the link always give the same length. The page opens at 4 seconds, and Surprise me picks a whole length from 3 to 8. A whole length has the link, the machine and the saved files that it had before there were halves.
+A length is written "2.5 seconds" or "3 seconds", and in a link as `loop=2.5` or `loop=3`. A half has to be written just so, and `2.50`, `2,5` or `3.0` gives 4 seconds. The control, the caption and a copied link always give the same length. The page opens at 4 seconds, and Surprise me picks a whole length from 3 to 8. A whole length has the link, the machine and the saved files that it had before there were halves.
 
 These details were left to the programmer:
 

@@ -1,6 +1,7 @@
 // The row of buttons under the print.
 import browser
 import icons { Icon }
+import router
 import widgets/toasts
 import ./chimes
 import ./filming
@@ -20,10 +21,11 @@ action fill_screen() {
   }
 }
 
+// The design is drawn from the router's address. The browser's own can be half a second behind it.
 action copy_link() {
-  skip if running
+  restart if running
 
-  if await Clipboard.write(window.location.href) {
+  if await Clipboard.write(window.origin + router.url) {
     toasts.show("Link copied.", kind: :success)
   } else {
     toasts.show("This browser wouldn’t copy it. The address bar has the same link.", kind: :error)
