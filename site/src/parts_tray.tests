@@ -108,3 +108,16 @@ test "new parts make the machine sprout again, and new timing doesn't" {
   tab.click("Add Boot")
   expect tab.count(css(".growing")) == 1 and tab.count(css(".numbers text")) == 4
 }
+
+test "on a narrow phone, each tile's number and name stay within its width" {
+  tab = open_tab("/?parts={List.filled(12, "wheel").join("-")}")
+  tab.click("Pause")
+  for (width, height) in [(320, 568), (344, 882)] {
+    tab.resize(width, height)
+    expect listed(tab) == List.filled_by(12, i => "{i + 1} Bucket wheel")
+    names = tab.bounding_boxes(css(".tile span"))
+    for i, tile in tab.bounding_boxes(css(".tile")) {
+      expect tile.x <= names[i].x and names[i].x + names[i].width <= tile.x + tile.width
+    }
+  }
+}
