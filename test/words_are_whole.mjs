@@ -1,6 +1,6 @@
 #!/usr/bin/env node
-// Asks Chromium where it drew each line of the timetable, in windows of many widths. A page test
-// can't see that, or the headings on a phone's cards, which come from a style sheet.
+// Asks Chromium where it drew each line of the timetable and the tiles, in windows of many widths.
+// A page test can't see that, or the headings on a phone's cards, which come from a style sheet.
 import assert from "node:assert/strict"
 import { withTab } from "./chromium.mjs"
 
@@ -8,15 +8,24 @@ const headings = [
   "Part", "Takes the drop at", "Holds it for", "Trip to the next part", "Would be early by", "So it gets",
 ]
 
+const names = {
+  scoop: "Scoop", wheel: "Bucket wheel", seesaw: "Seesaw", screw: "Screw", umbrella: "Umbrella", boot: "Boot",
+}
+
 // The page's nodes that are drawn, each with its box and its own lines of text.
 async function drawnNodes(tab) {
   const { documents: [{ nodes, layout, textBoxes }], strings } =
-    await tab.send("DOMSnapshot.captureSnapshot", { computedStyles: [] })
+    await tab.send("DOMSnapshot.captureSnapshot", { computedStyles: ["font-size"] })
   const box = ([left, top, width, height]) => ({ left, top, right: left + width, bottom: top + height })
   const all = nodes.nodeName.map(name => ({ tag: strings[name], text: "", lines: [] }))
-  all.forEach((node, i) => { node.parent = all[nodes.parentIndex[i]] })
+  all.forEach((node, i) => {
+    node.parent = all[nodes.parentIndex[i]]
+    node.isTile = nodes.attributes[i].some(text => strings[text]?.split(" ").includes("tile"))
+  })
+
   layout.nodeIndex.forEach((node, i) => {
     all[node].box ??= box(layout.bounds[i])
+    all[node].fontSize = parseFloat(strings[layout.styles[i][0]])
     all[node].text += strings[layout.text[i]] ?? ""
   })
 
@@ -70,12 +79,19 @@ function checkTimetable(nodes, partCount, where) {
   assert.equal(texts.length - shown.length, rows * headings.length, `a cell is missing ${where}`)
 }
 
+function checkTiles(nodes, parts, where) {
+  const texts = wholeTexts(nodes, node => node.isTile, where)
+  const expected = parts.flatMap((part, i) => [`${i + 1}`, names[part]])
+  assert.deepEqual(texts.map(node => node.text.trim()), expected, `a tile's words are missing ${where}`)
+  assert(texts.every(node => node.fontSize >= 11), `a tile's words are too small ${where}`)
+}
+
 // The page is rearranged at 769 and 896, and is tightest just there. A low window makes it narrower.
 const widths = [320, 344, 360, 375, 390, 412, 480, 568, 667, 768, 769, 844, 895, 896, 1024, 1366, 2560]
 const windows = widths.flatMap(width => [[width, 300], [width, 1080]])
 
 // Between them these have every name, and the longest beside the largest numbers.
-const six = ["scoop", "wheel", "seesaw", "screw", "umbrella", "boot"]
+const six = Object.keys(names)
 const machines = [[six, 4], [[...six, ...six], 8], [Array(12).fill("wheel"), 8]]
 
 await withTab(async tab => {
@@ -92,8 +108,9 @@ await withTab(async tab => {
         const where = `at ${width} × ${height}, in ${typeface || "the usual typeface"}, for ${link}`
         const nodes = await drawnNodes(tab)
         checkTimetable(nodes, parts.length, where)
+        checkTiles(nodes, parts, where)
 
-        const scrolls = await tab.run(() => [...document.querySelectorAll(".data-table")]
+        const scrolls = await tab.run(() => [...document.querySelectorAll("html, .data-table")]
           .some(box => box.scrollWidth > box.clientWidth))
         assert(!scrolls, `something scrolls sideways ${where}`)
       }
