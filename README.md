@@ -24,6 +24,7 @@ These hold in any window that's at least 320 pixels wide.
 
 - **The timetable's headings and cells are whole,** and wrap if they have to. Neither it nor the page scrolls sideways. Up to 768 pixels wide, each row is a card, with its part as the title and the other five headings beside their cells.
 - **The whole print can be scrolled into view,** with its caption and in every shape, if the window is at least 300 tall. It keeps its proportions, and shrinks for that only until it and its mat fit. It never has to in a window that's 600 tall or more, or where it stays in view over the controls, as it does on an upright phone. An upright window as low as 320 × 480 isn't laid out like that, and there a Tall print does shrink to fit.
+- **A tile's number and name stay within its width.** They wrap if they have to, and don't get smaller.
 
 ### Half seconds
 

@@ -140,7 +140,7 @@ button:enabled:hover > .thumbnail, [aria-expanded=true] > .thumbnail { border-co
   padding: 0.25rem 0.375rem;
   color: #8d8a86;
 }
-.tile { display: block; width: 100%; padding: 0; font-size: 0.6875rem; text-align: center; white-space: nowrap }
+.tile { display: block; width: 100%; padding: 0; font-size: 0.6875rem; text-align: center }
 .tile b { color: var(--primary-text) }
 
 .shelf { display: grid; grid-template-columns: repeat(6, minmax(0, 1fr)); gap: 0.3rem }

@@ -121,3 +121,11 @@ test "on a narrow phone, each tile's number and name stay within its width" {
     }
   }
 }
+
+test "a part whose name takes two lines can be dragged to another row" {
+  tab = open_tab("/?parts=wheel-scoop-boot-screw-seesaw-umbrella")
+  tab.click("Pause")
+  tab.resize(320, 900)
+  tab.drag("Move Bucket wheel", "Part 6: Umbrella")
+  expect listed(tab) == ["1 Scoop", "2 Boot", "3 Screw", "4 Seesaw", "5 Umbrella", "6 Bucket wheel"]
+}
