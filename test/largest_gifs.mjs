@@ -9,9 +9,10 @@ await withTab(async tab => {
   for (const [link, width, height] of [
     ["?parts=wheel-screw-wheel-boot-wheel&loop=8&crowd=downpour&no=5&shape=wide", 960, 540],
 
-    // These took the most time, and the most bytes, of all that have been tried.
+    // Of all that have been tried, the first took the most time, and the last the most bytes.
     [`?parts=${wheels(12)}&loop=8&crowd=downpour&no=5&shape=tall`, 540, 960],
     [`?parts=${wheels(8)}&loop=8&crowd=downpour&inks=blueprint&no=260&shape=tall`, 540, 960],
+    [`?parts=${wheels(7)}&loop=8&crowd=downpour&inks=blueprint&no=7664&shape=tall`, 540, 960],
   ]) {
     await tab.visit(link)
 

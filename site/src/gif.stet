@@ -7,7 +7,7 @@ pub type FrameTime = u16 where it % 10 == 0
 
 pub data Color { red: u8, green: u8, blue: u8 }
 
-// The busiest loop that's been found takes 8.5 MB. Twice as many colors would add about a fifth.
+// The busiest loop that's been found takes 8.97 MB. Twice as many colors would add about a fifth.
 pub const most_colors = 63
 
 // A pixel is a position in the file's table of colors. The table's last position means that the
