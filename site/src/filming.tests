@@ -149,3 +149,16 @@ test "after Cancel, the button has the focus and starts afresh, even in a hidden
   [file] = tab.downloads() else panic("there should be one file")
   is_one_loop(play(file.body), 780, 650, 50)
 }
+
+test "both files are the same on a laptop and on a phone held sideways" {
+  set_time_limit(240s)
+  tab = open_quietly("/")
+  for (width, height) in [(1366, 768), (844, 390)] {
+    tab.resize(width, height)
+    tab.click("Save print")
+    _ = saved_gif(tab)
+  }
+
+  files = tab.downloads()
+  expect files.size == 4 and files[..2] == files[2..]
+}
