@@ -61,6 +61,7 @@ Some machines, such as twelve seesaws in Wide, can't fill every shape. They only
 
 - **In a short loop, some steps of Crowding add only scenery.** Drops are at least a second apart, so a loop of 2 seconds has 1, 1, 2 and 2, and one of 3 seconds has 1, 2, 3 and 3.
 - **A seesaw's duck may pass in front of a waiting cup** that hangs above it.
+- **Some other artwork overlaps a little, and some numbers past 20 span less than two thirds of the print.** Both stay, because a link keeps its machine.
 - **Back undoes a run of presses on Loop length together,** as it does a drag. The run lasts until the pointer is pressed or something else is chosen.
 
 ## The rules
@@ -113,6 +114,8 @@ Most of these are tried on generated machines, in every shape.
 - The page says so, saves nothing and then recovers, if it has no canvas, no worker or no network for the worker's script, or if the canvas is lost or throws partway through.
 - A link goes on drawing the same machine, with the same name, layout, timing and scenery. design.tests has a record of 127 Classic links, 364 in the other shapes and 96 with a half second, which mustn't be recorded again to suit a change. A new way of growing machines needs a new field in the link. What Surprise me picks is recorded too, and so is the opening machine's saved print at each whole length.
 - The controls, the caption, the parts' numbers and the timetable, which page tests read back. A part that's moved by the keys keeps the focus, and a hidden tab goes on from about where it was.
+- No word in the timetable or on a tile is cut off or printed over another, for three machines in 34 windows and two typefaces. The whole print can be scrolled into view in 42 windows. No real phone has been tried.
+- A copied link opens the design that was on the page, even if the address bar is behind or the clipboard is still busy. The address bar is tested to catch up, but its half second was only measured.
 
 The notes, their times and the page's calls to play them are tested, but nobody has listened to them. Pinching hasn't been tried, and the rest of the parts' artwork was only checked by eye.
 
@@ -122,7 +125,7 @@ Each field of a link is checked as it's read, and one that can't be used gets it
 
 ## The code
 
-It's all in site/src, except for the scripts in test/, which try GIFs on the built site.
+It's all in site/src, except for the scripts in test/, which try GIFs, Copy link and the fit of words on the built site.
 
 | | |
 |-|-|
