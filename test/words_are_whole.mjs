@@ -100,8 +100,9 @@ await withTab(async tab => {
     await tab.visit(link)
     await tab.click("Pause")
 
-    // Devices have different typefaces, and Verdana and its stand-in are among the widest.
-    for (const typeface of ["", "Verdana, 'DejaVu Sans'"]) {
+    // A touch screen gets larger letters, and Verdana and its stand-in are among the widest.
+    for (const [typeface, isTouch] of [["", false], ["Verdana, 'DejaVu Sans'", true]]) {
+      await tab.send("Emulation.setTouchEmulationEnabled", { enabled: isTouch })
       await tab.run(name => document.documentElement.style.setProperty("--font-sans", name), typeface)
       for (const [width, height] of windows) {
         await tab.resize(width, height)
