@@ -168,6 +168,7 @@ button:enabled:hover > .thumbnail, [aria-expanded=true] > .thumbnail { border-co
   .easel { display: contents }
   .print { --mat-width: 0.25rem; --tallest: max(32rem, 100dvh - 7.75rem) }
   .toolbar { justify-content: center }
+  .controls .segmented button { padding-inline: 0.25rem }
   .ledger { padding: 0.75rem }
 }
 
