@@ -110,7 +110,7 @@ Most of these are tried on generated machines, in every shape.
 - Every moving piece, including the scenery, looks the same after one loop. So do the drops in a saved file. Two drops that overlap do so the same way round in every loop.
 - A saved file shows what the page does. Its movement is played back against the machine's all through the loop. For one machine in each set of inks and each shape, its shapes, colors, poses and caption are compared with the page's in Chromium. It has a frame every 25 ms, and goes straight from one to the next.
 - A GIF is read back by a player of the tests' own, and by Chromium's. In each shape, and at one length with a half second, three of its frames are compared with pictures of the page. Its bytes don't depend on the window, the screen, the playback or later changes to the design, though they may differ between browsers and typefaces.
-- A GIF's size and time are only measured. The largest that a search of 60,000 designs found takes 8.97 MB, and the slowest that was timed takes 15 seconds on a computer with no graphics card. Both are among those that test/largest_gifs.mjs checks. With the processor slowed eight times, the slowest took 40 to 60 seconds and had the same bytes. Those have loops of 8 seconds. At 7.5, that largest machine takes 6.8 MB.
+- A GIF's size and time are only measured. The largest that a search of 60,000 designs found takes 8.97 MB, and the slowest that was timed takes 15 seconds on a computer with no graphics card. Both are among those that the scripts in test/ check. With the processor slowed eight times, the slowest took 40 to 60 seconds and had the same bytes. Those have loops of 8 seconds. At 7.5, that largest machine takes 6.8 MB.
 - The page says so, saves nothing and then recovers, if it has no canvas, no worker or no network for the worker's script, or if the canvas is lost or throws partway through.
 - A link goes on drawing the same machine, with the same name, layout, timing and scenery. design.tests has a record of 127 Classic links, 364 in the other shapes and 96 with a half second, which mustn't be recorded again to suit a change. A new way of growing machines needs a new field in the link. What Surprise me picks is recorded too, and so is the opening machine's saved print at each whole length.
 - The controls, the caption, the parts' numbers and the timetable, which page tests read back. A part that's moved by the keys keeps the focus, and a hidden tab goes on from about where it was.
