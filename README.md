@@ -112,7 +112,7 @@ Most of these are tried on generated machines, in every shape.
 - A GIF is read back by a player of the tests' own, and by Chromium's. In each shape, and at one length with a half second, three of its frames are compared with pictures of the page. Its bytes don't depend on the window, the screen, the playback or later changes to the design, though they may differ between browsers and typefaces.
 - A GIF's size and time are only measured. The largest that a search of 60,000 designs found takes 8.97 MB, and the slowest that was timed takes 15 seconds on a computer with no graphics card. Both are among those that the scripts in test/ check. With the processor slowed eight times, the slowest took 40 to 60 seconds and had the same bytes. Those have loops of 8 seconds. At 7.5, that largest machine takes 6.8 MB.
 - The page says so, saves nothing and then recovers, if it has no canvas, no worker or no network for the worker's script, or if the canvas is lost or throws partway through.
-- A link goes on drawing the same machine, with the same name, layout, timing and scenery. design.tests has a record of 127 Classic links, 364 in the other shapes and 96 with a half second, which mustn't be recorded again to suit a change. A new way of growing machines needs a new field in the link. What Surprise me picks is recorded too, and so is the opening machine's saved print at each whole length.
+- A link goes on drawing the same machine, with the same name, layout, timing and scenery. recorded.tests has a record of 127 Classic links, 364 in the other shapes and 96 with a half second, which mustn't be recorded again to suit a change. A new way of growing machines needs a new field in the link. What Surprise me picks is recorded too, and so is the opening machine's saved print at each whole length.
 - The controls, the caption, the parts' numbers and the timetable, which page tests read back. A part that's moved by the keys keeps the focus, and a hidden tab goes on from about where it was.
 - No word in the timetable or on a tile is cut off or printed over another, for three machines in 34 windows, both as usual and in a wide typeface on a touch screen. The whole print can be scrolled into view in 42 windows. No real phone has been tried.
 - A copied link opens the design that was on the page, even if the address bar is behind or the clipboard is still busy. The address bar is tested to catch up, but its half second was only measured.

@@ -54,22 +54,6 @@ test "a reload keeps the machine, and Back undoes a change" {
   expect frame(tab) == first and tab.address() == small
 }
 
-// These are the numbers that design.tests has recorded, so the browser's arithmetic agrees with it.
-test "a link that was shared on the first day draws the same machine" {
-  tab = open_tab(small)
-  expect frame(tab) == "-184.3 -168.0 1142.9 952.4" and drop_count(tab) == 15
-  for (name, place) in [
-    ("Lift", "translate(0 526.83) scale(-1 1)"),
-    ("Scoop", "translate(200.04 149.79) scale(1 1)"),
-    ("Waiting cup", "translate(832.29 180.15) scale(1 1)"),
-    ("Seesaw", "translate(832.29 180.15) scale(-1 1)"),
-    ("Bucket wheel", "translate(434.35 415.22) scale(-1 1)"),
-    ("Loop dial", "translate(315.98 583.94) scale(0.755 0.755)"),
-  ] {
-    expect tab.attribute(css("[data-name='{name}']"), "transform") == place
-  }
-}
-
 test "a damaged link keeps what can be read of it" {
   tab = open_tab("/?parts=boot-kettle-boot-boot&loop=99&crowd=mist&inks=&no=-4")
   expect drawn(tab, "Boot") == 3

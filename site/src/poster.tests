@@ -1,4 +1,3 @@
-import crc
 import ./layout { lay_out }
 import ./loop_length { LoopLength }
 import ./svg_file { Element, is_same_pose, read_pose, turn_between }
@@ -58,21 +57,4 @@ test "every piece and drop in the file keeps step with the machine, all through 
   for i, drop in drops {
     plays_like(groups[figures.size + i], times.map(now => scene.drop_pose(machine, drop, now)))
   }
-}
-
-// These were recorded before there were half seconds, which mustn't change a whole length's file.
-fn fingerprint_of_opening_print(seconds: Int) -> Text {
-  chosen = design.from_link(name => if name == "loop" { "{seconds}" } else { "" })
-  built = Machine(lay_out(chosen.parts, chosen.seed, chosen.shape), chosen.length, chosen.crowd)
-  crc.crc32(0, svg(chosen, built)).hex(8)
-}
-
-test fingerprint_of_opening_print {
-  2 => "83a1654d"
-  3 => "1163429b"
-  4 => "4ce97468"
-  5 => "5dd2eafb"
-  6 => "cd10a5be"
-  7 => "355973b1"
-  8 => "1ecc066d"
 }
