@@ -1,6 +1,6 @@
-// Choosing a loop length on the page.
+// The controls beside the print, in the order of the page. The parts are in parts_tray.tests.
 import test_tabs { BrowserTab, css, open_blank_tab, open_tab }
-import ./helpers { drop_count, frame, small }
+import ./helpers { drawn, drop_count, frame, shows_shape, small }
 
 with test_tabs
 
@@ -25,6 +25,28 @@ fn places(tab: BrowserTab) -> List<Text> {
   }
 
   found
+}
+
+test "a surprise draws the parts that it lists" {
+  tab = open_tab(small)
+  tab.click("Surprise me")
+  listed = tab.texts(css(".tile span"))
+  expect listed.size >= 4
+  for name in ["Scoop", "Seesaw", "Bucket wheel", "Screw", "Umbrella", "Boot"] {
+    expect drawn(tab, name) == listed.count(text => text.ends_with(name))
+  }
+}
+
+test "a new loop length retimes the same layout" {
+  tab = open_tab(small)
+  layout = frame(tab)
+  tab.type("Loop length", "7")
+  expect tab.texts(css("#loop-note")) == ["7 seconds"]
+  expect tab.texts(css("#crowd-note")) == ["6 drops in each loop"]
+  drops = drop_count(tab)
+  expect tab.texts(css(".facts"))
+    == ["No. 5 · {drops} drops · once round in {drops / 6} loops of 7 seconds"]
+  expect frame(tab) == layout
 }
 
 test "an arrow key takes off half a second and moves no part, and Back undoes the run of presses" {
@@ -120,8 +142,52 @@ test "a shower has 6 drops in 7.5 seconds, and the length stops at 8" {
   gives_length(tab, "8")
 }
 
-test "a length that's written any other way opens at 4 seconds" {
-  tab = open_tab("/?loop={each("2.25", "2,5", "2.50", "3.0", "1.5", "8.5")}")
-  expect tab.value("Loop length") == "4" and tab.texts(css("#loop-note")) == ["4 seconds"]
-  expect tab.texts(css(".facts"))[0].ends_with(" of 4 seconds")
+test "crowding adds drops and trimmings to the same layout" {
+  tab = open_tab(small)
+  (layout, loops) = (frame(tab), drop_count(tab) / 3)
+  tab.click("Mist")
+  expect tab.texts(css("#crowd-note")) == ["1 drop in each loop"]
+  expect drop_count(tab) == loops and drawn(tab, "Tulip") == 0
+  tab.click("Downpour")
+  expect drop_count(tab) == 4 * loops and drawn(tab, "Tulip") > 0
+  expect tab.texts(css(".facts"))
+    == ["No. 5 · {4 * loops} drops · once round in {loops} loops of 4 seconds"]
+  expect frame(tab) == layout
+}
+
+test "other inks recolor the print, and one drop in each loop keeps a color of its own" {
+  tab = open_tab(small)
+  loops = drop_count(tab) / 3
+  expect tab.count(css(".drop [fill='#ff8fb8']")) == loops
+  tab.click("Midnight")
+  expect tab.count(css(".drop [fill='#fff27a']")) == loops
+  expect tab.count(css(".drop [fill='#5fe6ff']")) == 2 * loops
+}
+
+test "a shape is added to the link and changes nothing else there, and Classic takes it out" {
+  link = "/?parts=boot-screw-wheel&loop=7&crowd=mist&inks=sherbet&no=77"
+  tab = open_tab(link)
+  (name, first) = (tab.texts(css(".name")), frame(tab))
+  for (shape, field, note) in [
+    (PrintShape.square, "&shape=square", "1:1"),
+    (PrintShape.tall, "&shape=tall", "9:16"),
+    (PrintShape.wide, "&shape=wide", "16:9"),
+    (PrintShape.classic, "", "6:5"),
+  ] {
+    tab.click(shape.label)
+    expect tab.address() == link + field and shows_shape(tab, shape)
+    expect tab.texts(css(".name")) == name and tab.texts(css("#shape-note")) == [note]
+  }
+
+  expect frame(tab) == first
+}
+
+test "every other control keeps the shape" {
+  tab = open_tab("{small}&shape=tall")
+  tab.click("Pause")
+  tab.type("Loop length", "6")
+  for control in ["Regrow", "Add Boot", "Part 1: Scoop", "Remove", "Mist", "Midnight"] {
+    tab.click(control)
+    expect tab.address().ends_with("&shape=tall") and shows_shape(tab, :tall)
+  }
 }

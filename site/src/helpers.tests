@@ -1,5 +1,5 @@
 // What several files' tests share, which is mostly ways to read the picture back.
-import test_tabs { BrowserTab, css }
+import test_tabs { BoundingBox, BrowserTab, css }
 import ./design { Design }
 import ./figure { Figure }
 import ./loop_length { LoopLength }
@@ -29,4 +29,32 @@ pub fn drop_poses(tab: BrowserTab) -> List<Text> {
   List.filled_by(drop_count(tab), i => {
     tab.attribute(css(".drop:nth-child({i + 1})"), "transform") else panic("a drop has no pose")
   })
+}
+
+// This is spelled out, so that a slip in print_shape.stet can't change it too.
+pub table ratio_of(shape: PrintShape) -> F64 {
+  :classic => 6.0 / 5.0
+  :square  => 1.0
+  :tall    => 9.0 / 16.0
+  :wide    => 16.0 / 9.0
+}
+
+pub fn has_ratio(view_box: Str, shape: PrintShape) -> Bool {
+  [_, _, width, height] =
+    view_box.words().list().filter_map(word => word.to_float()) else panic("not a view box")
+  (width / height - ratio_of(shape)).abs() < 0.001
+}
+
+pub fn shows_shape(tab: BrowserTab, shape: PrintShape) -> Bool {
+  box = tab.bounding_box(css(".picture"))
+  has_ratio(frame(tab) else "", shape)
+    and (box.width / box.height - ratio_of(shape)).abs() < 0.001
+    and tab.texts(css("[aria-label=Shape] [aria-pressed=true]")) == [shape.label]
+}
+
+pub fn is_inside(inner: BoundingBox, outer: BoundingBox, margin: F64 = 0.0) -> Bool {
+  outer.x + margin <= inner.x
+    and inner.x + inner.width + margin <= outer.x + outer.width
+    and outer.y <= inner.y
+    and inner.y + inner.height <= outer.y + outer.height
 }

@@ -1,5 +1,7 @@
 import test_tabs { becomes_true, css, open_blank_tab, open_tab, wait }
-import ./helpers { drop_count, drop_poses, small }
+import ./helpers { drop_count, drop_poses, each_shape, has_ratio, shows_shape, small }
+import ./print_shape { PrintShape }
+import ./svg_file
 
 with test_tabs
 
@@ -73,13 +75,16 @@ test "the print starts still for someone who prefers less motion" {
   expect tab.texts(css("#moment")) == ["0.00 s"] and tab.is_visible("Play")
 }
 
-test "the print can fill the screen, and be zoomed there" {
-  tab = open_tab(small)
+test "a print of any shape can fill the screen, and be zoomed there" {
+  shape = each_shape()
+  tab = open_tab("{small}&shape={shape.name}")
   tab.click("Pause")
   tab.click("Full screen")
   expect becomes_true(5s, () => tab.count(css(".print:fullscreen")) == 1)
   (screen, whole) = (tab.bounding_box(css(".print")), tab.bounding_box(css(".picture")))
-  expect (whole.height - screen.height).abs() < 1.0 and whole.width <= screen.width
+  spare = min(screen.width - whole.width, screen.height - whole.height)
+  expect shows_shape(tab, shape) and spare.abs() < 1.0 and whole.width <= screen.width
+  if shape != :wide { expect (whole.height - screen.height).abs() < 1.0 }
   tab.click("Zoom in")
   wait(1s)
   expect (tab.bounding_box(css(".picture")).height - 2.0 * whole.height).abs() < 1.0
@@ -98,6 +103,21 @@ test "the saved print has the name and the facts that are on show" {
   [name, facts] = tab.texts(css(".name, .facts")) else panic("there should be two lines")
   expect file.name == name.lower_ascii().replace(" ", "-") + ".svg"
   expect file.text().contains(">{name}<") and file.text().contains(">{facts}<")
+}
+
+test "a saved print has the shape, and says so in its name" {
+  (shape, name) = each(
+    (PrintShape.classic, "the-patented-trickle-escort.svg"),
+    (PrintShape.square, "the-patented-trickle-escort-square.svg"),
+    (PrintShape.tall, "the-patented-trickle-escort-tall.svg"),
+    (PrintShape.wide, "the-patented-trickle-escort-wide.svg"),
+  )
+  tab = open_tab(
+    "/?parts=scoop-seesaw-wheel&loop=2&crowd=downpour&inks=midnight&no=5&shape={shape.name}"
+  )
+  tab.click("Save print")
+  [file] = tab.downloads() else panic("there should be one file")
+  expect file.name == name and has_ratio(svg_file.parse(file.text()).attribute("viewBox"), shape)
 }
 
 test "sound is off until it's asked for, and survives a change of machine" {
