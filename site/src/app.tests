@@ -1,5 +1,5 @@
 import test_tabs { css, open_tab, wait }
-import ./helpers { drawn, drop_count, drop_poses, is_inside, small }
+import ./helpers { drawn, drop_count, drop_poses, is_inside, ratio_of, small }
 
 with test_tabs
 
@@ -22,7 +22,7 @@ test "a print that's zoomed in still covers its frame after a change of shape" {
   tab.click("Tall")
   wait(1s)
   (window, picture) = (tab.bounding_box(css(".zoomable-frame")), tab.bounding_box(css(".picture")))
-  expect (window.width / window.height - 9.0 / 16.0).abs() < 0.001
+  expect (window.width / window.height - ratio_of(:tall)).abs() < 0.001
   expect (picture.height - 2.0 * window.height).abs() < 1.0
     and is_inside(window, picture, margin: -1.0)
 }

@@ -1,9 +1,12 @@
-// What several files' tests share, which is mostly ways to read the picture back.
+// What several files' tests share: their inputs, and ways to read the picture back.
 import test_tabs { BoundingBox, BrowserTab, css }
 import ./design { Design }
 import ./figure { Figure }
+import ./layout { lay_out }
 import ./loop_length { LoopLength }
+import ./machine { Machine }
 import ./print_shape { PrintShape }
+import ./svg_file { numbers }
 
 pub const small = "/?parts=scoop-seesaw-wheel&loop=4&crowd=shower&inks=fairground&no=5"
 
@@ -17,6 +20,10 @@ pub fn read_link(link: Str) -> Design {
       fields.split('&').list().filter_map(field => field.strip_prefix("{name}=")).first() else ""
     )
   })
+}
+
+pub fn machine_of(chosen: Design) -> Machine {
+  Machine(lay_out(chosen.parts, chosen.seed, chosen.shape), chosen.length, chosen.crowd)
 }
 
 pub fn still_paths(figure: Figure) -> List<Text> { figure.pieces[0].shapes.map(shape => shape.path) }
@@ -40,8 +47,7 @@ pub table ratio_of(shape: PrintShape) -> F64 {
 }
 
 pub fn has_ratio(view_box: Str, shape: PrintShape) -> Bool {
-  [_, _, width, height] =
-    view_box.words().list().filter_map(word => word.to_float()) else panic("not a view box")
+  [_, _, width, height] = numbers(view_box) else panic("not a view box")
   (width / height - ratio_of(shape)).abs() < 0.001
 }
 

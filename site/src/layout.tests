@@ -1,6 +1,6 @@
 import ./design { Handful }
 import ./geometry { Vector, any_touch }
-import ./helpers { each_shape }
+import ./helpers { each_shape, ratio_of }
 import ./motion { drop_radius }
 
 // Everywhere that a drop can be on a route, whether its chute is straight, dipped or looped.
@@ -66,14 +66,9 @@ test "so do twelve seesaws, twelve screws and three boots at No. 3" {
 }
 
 test "a print has its shape's ratio" {
-  (shape, across, down) = each(
-    (PrintShape.classic, 6.0, 5.0),
-    (PrintShape.square, 1.0, 1.0),
-    (PrintShape.tall, 9.0, 16.0),
-    (PrintShape.wide, 16.0, 9.0),
-  )
+  shape = each_shape()
   frame = lay_out([:scoop, :seesaw, :wheel], 5, shape).frame
-  expect (frame.width / frame.height - across / down).abs() < 0.000001
+  expect (frame.width / frame.height - ratio_of(shape)).abs() < 0.000001
 }
 
 // This measures only where drops go and parts stand, which is less than is drawn.

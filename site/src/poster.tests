@@ -1,4 +1,4 @@
-import ./layout { lay_out }
+import ./helpers { machine_of }
 import ./loop_length { LoopLength }
 import ./svg_file { Element, is_same_pose, read_pose, turn_between }
 
@@ -6,7 +6,7 @@ expect unwound([350.0, 10.0, 355.0, -20.0]) == [350.0, 370.0, 355.0, 340.0]
 
 test "in the file, each drop ends the loop where another began it" {
   chosen = Design { length: LoopLength.whole(3) }
-  built = Machine(lay_out(chosen.parts, chosen.seed, chosen.shape), chosen.length, chosen.crowd)
+  built = machine_of(chosen)
   text = svg(chosen, built)
   expect text.split_text("dur=\"").list()[1..].all(rest => rest.starts_with("3000ms"))
 
@@ -39,7 +39,7 @@ fn plays_like(group: Element, poses: [Pose]) {
 test "every piece and drop in the file keeps step with the machine, all through the loop" (
   design: Design,
 ) {
-  machine = Machine(lay_out(design.parts, design.seed, design.shape), design.length, design.crowd)
+  machine = machine_of(design)
   (figures, drops) = (scene.figures(machine, design.crowd, design.seed), machine.drizzle.drops())
   times = List.filled_by(design.length.time() / 5, step => step * 5)
 

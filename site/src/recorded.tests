@@ -9,9 +9,8 @@ import ./backdrop
 import ./design { seed_count, surprise }
 import ./figure { circle, pair }
 import ./geometry { xy }
-import ./helpers { drop_count, frame, read_link, small, still_paths }
+import ./helpers { drop_count, frame, machine_of, read_link, small, still_paths }
 import ./layout { lay_out }
-import ./machine { Machine }
 import ./poster
 import ./scenery
 
@@ -31,7 +30,7 @@ test "a surprise picks the same whole lengths that it always has" {
 // All that makes a link's machine the one that it is. How each part is drawn is free to change.
 fn describe(link: Str) -> List<Text> {
   design = read_link(link)
-  machine = Machine(lay_out(design.parts, design.seed, design.shape), design.length, design.crowd)
+  machine = machine_of(design)
   var lines: List<Text> = [
     "{design.title()}, in {design.palette.name}, framed by {machine.layout.frame.view_box()}",
     "drops at {machine.drizzle.rhythm.map(time => "{time}").join(" ")} of {machine.loop_time()}",
@@ -195,8 +194,7 @@ test "Classic's landscape is drawn as it always was" {
 
 fn fingerprint_of_opening_print(seconds: Int) -> Text {
   chosen = read_link("?loop={seconds}")
-  built = Machine(lay_out(chosen.parts, chosen.seed, chosen.shape), chosen.length, chosen.crowd)
-  crc.crc32(0, poster.svg(chosen, built)).hex(8)
+  crc.crc32(0, poster.svg(chosen, machine_of(chosen))).hex(8)
 }
 
 test fingerprint_of_opening_print {

@@ -1,11 +1,11 @@
 import ./geometry { Vector }
-import ./helpers { each_shape }
+import ./helpers { each_shape, machine_of }
 import ./layout { lay_out }
 import ./loop_length { LoopLength }
 import ./motion { Track }
 import ./print_shape { PrintShape }
 import ./station { Kind }
-import ./svg_file { turn_between }
+import ./svg_file { numbers, turn_between }
 
 fn with_every_part(
   seed: Int,
@@ -27,7 +27,7 @@ table symmetry(name: Str, piece: Int) -> F64 {
 }
 
 fn read_point(text: Str) -> Vector {
-  [x, y] = text.words().list().filter_map(word => word.to_float()) else panic("not a point")
+  [x, y] = numbers(text) else panic("not a point")
   xy(x, y)
 }
 
@@ -234,7 +234,7 @@ test "a bucket is level as it takes its drop, and tipped as it lets go" (
 }
 
 test "the picture has every part and chute, and a cup just where a drop waits" (design: Design) {
-  machine = Machine(lay_out(design.parts, design.seed, design.shape), design.length, design.crowd)
+  machine = machine_of(design)
   drawn = figures(machine, design.crowd, design.seed)
   for i, stage in machine.stages() {
     expect drawn.has(part(machine, i)) and drawn.has(chute(machine, i))
@@ -268,7 +268,7 @@ test "a drop's tail doesn't flip round between two frames as the wheel starts to
 test "all round the circuit, a drop's tail trails behind it and swings without a jump" (
   design: Design,
 ) {
-  machine = Machine(lay_out(design.parts, design.seed, design.shape), design.length, design.crowd)
+  machine = machine_of(design)
   poses = List.filled_by(machine.drizzle.timetable.circuit_time() + 100, now => {
     drop_pose(machine, Drop { lap: 0, slot: 0 }, now)
   })
@@ -303,7 +303,7 @@ test "two drops that queue in a cup overlap the same way round in every loop" {
 
 // A tail is 18 long, and reaches inside another drop's outline if their middles are under 27 apart.
 test "any two drops that overlap are drawn in the same order a loop later" (design: Design) {
-  machine = Machine(lay_out(design.parts, design.seed, design.shape), design.length, design.crowd)
+  machine = machine_of(design)
   drops = machine.drizzle.drops()
   for now in 0..machine.loop_time() by 50 {
     before = drops.map(drop => machine.position(drop, now))

@@ -40,7 +40,8 @@ pub fn Element.attribute(self, name: Str) -> Text {
 
 pub fn Element.all(self, tag: Str) -> List<Element> { @children.filter(child => child.tag == tag) }
 
-fn numbers(text: Str) -> List<F64> {
+// Panics unless the text is just numbers, with spaces between them.
+pub fn numbers(text: Str) -> List<F64> {
   text.words().list().map(word => word.to_float() else panic("{word} isn't a number"))
 }
 
