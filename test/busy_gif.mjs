@@ -1,6 +1,9 @@
 // Makes a busy GIF in a real browser, with its real worker, while the page goes on playing.
+// largest_gifs.mjs and slowest_gifs.mjs check two each. They're separate only because a script in
+// test/ should take under a minute, and all four together take longer.
 import assert from "node:assert/strict"
 import { until } from "./chromium.mjs"
+import { decodeGif } from "./in_page.mjs"
 
 export const wheels = count => Array(count).fill("wheel").join("-")
 
@@ -16,9 +19,7 @@ export async function checkBusyGif(tab, link, width, height) {
   const { bytes } = await tab.saveGif()
   const seconds = (Date.now() - start) / 1000
   const frames = await tab.run(async base64 => {
-    const data = Uint8Array.from(atob(base64), letter => letter.charCodeAt(0))
-    const gif = new ImageDecoder({ data, type: "image/gif" })
-    await gif.tracks.ready
+    const gif = await decodeGif(base64)
     return gif.tracks.selectedTrack.frameCount
   }, bytes.toString("base64"))
 

@@ -6,8 +6,10 @@ import http from "node:http"
 import os from "node:os"
 import path from "node:path"
 import { setTimeout as sleep } from "node:timers/promises"
+import * as inPage from "./in_page.mjs"
 
 const types = { ".html": "text/html", ".js": "text/javascript", ".css": "text/css" }
+const helpers = Object.values(inPage).join("\n")
 
 function serve(site, isServed) {
   return http.createServer((request, response) => {
@@ -80,9 +82,9 @@ export async function withTab(steps) {
       setServed: wanted => { isServed = wanted },
       send: (method, params) => send(method, params, sessionId),
 
-      // Runs a function in the page.
+      // Runs a function in the page, with those of in_page.mjs beside it.
       async run(code, ...args) {
-        const expression = `(${code})(...${JSON.stringify(args)})`
+        const expression = `(() => { ${helpers}; return (${code})(...${JSON.stringify(args)}) })()`
         const { result, exceptionDetails } =
           await tab.send("Runtime.evaluate", { expression, awaitPromise: true, returnByValue: true })
         if (exceptionDetails) throw Error(result.description)
@@ -101,10 +103,7 @@ export async function withTab(steps) {
         await tab.run(() => new Promise(requestAnimationFrame))
       },
 
-      click: label => tab.run(label => {
-        [...document.querySelectorAll("button")]
-          .find(button => (button.ariaLabel ?? button.textContent.trim()) === label).click()
-      }, label),
+      click: label => tab.run(inPage.press, label),
 
       async saveGif() {
         await tab.click("Save GIF")

@@ -2,21 +2,17 @@
 // Copies links while the address bar is behind the page, which it never is in a page test.
 import assert from "node:assert/strict"
 import { until, withTab } from "./chromium.mjs"
+import { press, slide } from "./in_page.mjs"
 
 // This runs in the page, so that nothing comes between the last change and the presses.
 async function changeLengthThenPress(changes, pause, labels) {
-  const slider = document.querySelector("[aria-label='Loop length']")
   const start = Date.now()
   for (let i = 1; i <= changes; i++) {
     await new Promise(resume => setTimeout(resume, start + i * pause - Date.now()))
-    slider.value = i === changes ? 7 : 2.5 + i % 5
-    slider.dispatchEvent(new Event("input", { bubbles: true }))
+    slide("Loop length", i === changes ? 7 : 2.5 + i % 5)
   }
 
-  for (const label of labels) {
-    [...document.querySelectorAll("button")]
-      .find(button => (button.ariaLabel ?? button.textContent.trim()) === label).click()
-  }
+  for (const label of labels) press(label)
 }
 
 // This does too. It gives the picture's name and frame, the controls and the timetable.

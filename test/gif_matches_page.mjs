@@ -2,13 +2,11 @@
 // Chromium's own decoder plays a saved GIF, and its frames are compared with pictures of the page.
 import assert from "node:assert/strict"
 import { withTab } from "./chromium.mjs"
+import { decodeGif, fromBase64, slide } from "./in_page.mjs"
 
 // This and the next two run in the page.
 async function openGif(base64) {
-  const data = Uint8Array.from(atob(base64), letter => letter.charCodeAt(0))
-  window.gif = new ImageDecoder({ data, type: "image/gif" })
-  await gif.tracks.ready
-  await gif.completed
+  window.gif = await decodeGif(base64)
   const { image } = await gif.decode()
   const { frameCount, repetitionCount } = gif.tracks.selectedTrack
   return [image.displayWidth, image.displayHeight, frameCount, image.duration, `${repetitionCount}`]
@@ -16,9 +14,7 @@ async function openGif(base64) {
 
 // Stops the print at a moment, and shows a copy of it in the corner, at the GIF's size.
 async function showMoment(moment, width, height) {
-  const slider = document.querySelector("[aria-label='Moment in the loop']")
-  slider.value = moment
-  slider.dispatchEvent(new Event("input", { bubbles: true }))
+  slide("Moment in the loop", moment)
   await new Promise(drawn => requestAnimationFrame(() => requestAnimationFrame(drawn)))
   document.querySelector("body > .picture")?.remove()
   const copy = document.querySelector(".picture").cloneNode(true)
@@ -36,8 +32,7 @@ async function compare(frameIndex, screenshot, width, height) {
     return new Uint32Array(pen.getImageData(0, 0, width, height).data.buffer)
   }
 
-  const png = Uint8Array.from(atob(screenshot), letter => letter.charCodeAt(0))
-  const page = pixelsOf(await createImageBitmap(new Blob([png])))
+  const page = pixelsOf(await createImageBitmap(new Blob([fromBase64(screenshot)])))
   const frame = pixelsOf((await gif.decode({ frameIndex })).image)
   const around = [-2, -1, 0, 1, 2].flatMap(y => [-2, -1, 0, 1, 2].map(x => y * width + x))
   const counts = { scene: 0, caption: 0, flat: 0 }

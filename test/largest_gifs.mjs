@@ -1,5 +1,6 @@
 #!/usr/bin/env node
-// The second of these took the most bytes of all that have been tried.
+// The second of these took the most bytes of all that have been tried. busy_gif.mjs says why
+// they aren't in one script with the slowest.
 import { checkBusyGif, wheels } from "./busy_gif.mjs"
 import { withTab } from "./chromium.mjs"
 
