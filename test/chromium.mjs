@@ -104,6 +104,7 @@ export async function withTab(steps) {
       },
 
       click: label => tab.run(inPage.press, label),
+      shows: words => tab.run(words => document.body.innerText.includes(words), words),
 
       async saveGif() {
         await tab.click("Save GIF")

@@ -29,7 +29,7 @@ function delayClipboard() {
 }
 
 async function copied(tab) {
-  await until("a copy", 30, () => tab.run(() => document.body.innerText.includes("Link copied.")))
+  await until("a copy", 30, () => tab.shows("Link copied."))
   return tab.run(() => navigator.clipboard.readText())
 }
 

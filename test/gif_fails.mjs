@@ -31,7 +31,6 @@ function sabotage(fault) {
 const link = "?parts=boot-boot-boot&loop=2&crowd=mist"
 
 await withTab(async tab => {
-  const shows = words => tab.run(words => document.body.innerText.includes(words), words)
   await tab.visit(link)
   const usual = await tab.saveGif()
 
@@ -40,9 +39,9 @@ await withTab(async tab => {
     await tab.click("Pause")
     await cause()
     await tab.click("Save GIF")
-    await until(`a message about ${fault}`, 60, () => shows("This browser couldn’t make the GIF."))
+    await until(`a message about ${fault}`, 60, () => tab.shows("This browser couldn’t make the GIF."))
     await sleep(200)
-    assert(tab.downloads.length === 0 && !await shows("Cancel"), `with ${fault}, it didn't stop`)
+    assert(tab.downloads.length === 0 && !await tab.shows("Cancel"), `with ${fault}, it didn't stop`)
     await mend()
     assert.deepEqual(await tab.saveGif(), usual, `after ${fault}, the next file was different`)
   }

@@ -27,6 +27,14 @@ fn places(tab: BrowserTab) -> List<Text> {
   found
 }
 
+test "Regrow changes the link's number, and nothing else there" {
+  (before, after) = ("/?parts=boot-screw-wheel&loop=6.5&crowd=mist&inks=sherbet&no=", "&shape=wide")
+  tab = open_tab("{before}9999{after}")
+  tab.click("Regrow")
+  number = tab.address().strip_prefix(before)?.strip_suffix(after)?.to_int()
+  expect number is some(1..=9998)
+}
+
 test "a surprise draws the parts that it lists" {
   tab = open_tab(small)
   tab.click("Surprise me")

@@ -84,6 +84,19 @@ test "a GIF has its shape's size, and says so in its name" {
   }
 }
 
+test "README.md's example has its caption, and saves both its files" {
+  set_time_limit(240s)
+  tab = open_quietly(
+    "/?parts=scoop-seesaw-wheel&loop=2.5&crowd=mist&inks=midnight&no=5&shape=square"
+  )
+  expect tab.texts(css(".name, .facts"))
+    == ["The Patented Trickle Escort", "No. 5 · 8 drops · once round in 8 loops of 2.5 seconds"]
+  is_one_loop(play(saved_gif(tab).body), 720, 720, 50, frame_time: 50)
+  tab.click("Save print")
+  expect tab.downloads().map(file => file.name)
+    == ["the-patented-trickle-escort-square.gif", "the-patented-trickle-escort-square.svg"]
+}
+
 fn progress(tab: BrowserTab) -> Int {
   tab.attribute(role(:progressbar), "value")?.to_int() else panic("no progress is shown")
 }

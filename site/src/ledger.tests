@@ -58,6 +58,16 @@ test "a cup's row names the part that it hangs over" {
   expect column(tab, 6).last() == "A waiting cup over the lift"
 }
 
+test "a drop that's exactly on time gets nothing" {
+  tab = open_tab("/?no=371")
+  expect tab.texts(css("tbody tr", showing: "4. Screw"))
+    == ["4. Screw 22.500 s 2.000 s 2.500 s 0.000 s Nothing"]
+  expect column(tab, 6).filter(remedy => remedy != "A longer chute") == ["Nothing"]
+  expect column(tab, 6).size == 7
+  expect tab.texts(css("#total"))
+    == ["One drop’s journey takes 36.000 s, which is exactly 9 loops."]
+}
+
 // `texts` gives a cell's words even if they're cut off.
 fn is_whole(tab: BrowserTab) {
   for box in [css("th, td"), css(".data-table"), css("html")] {

@@ -1,6 +1,7 @@
 // How the design is kept in the address: opening a link, reloading and going Back.
-import test_tabs { css, open_tab }
+import test_tabs { BrowserTab, css, open_tab, role }
 import ./helpers { drawn, frame, shows_shape, small }
+import ./print_shape { PrintShape }
 
 with test_tabs
 
@@ -17,6 +18,47 @@ test "a reload keeps the machine, and Back undoes a change" {
   expect frame(tab) == second
   tab.back()
   expect frame(tab) == first and tab.address() == small
+}
+
+fn shows_print(tab: BrowserTab, shape: PrintShape, inks: Str, facts: Str) {
+  expect shows_shape(tab, shape) and tab.texts(css(".facts")) == [facts]
+  expect tab.attribute(inks, "aria-pressed") == "true"
+}
+
+test "Forward makes the changes again, one at a time" {
+  tab = open_tab("/?parts=scoop-seesaw-wheel")
+  tab.click("Tall")
+  tab.click("Midnight")
+  tab.back()
+  tab.back()
+  shows_print(tab, :classic, "Fairground", "No. 5 · 15 drops · once round in 5 loops of 4 seconds")
+  for inks in ["Fairground", "Midnight"] {
+    tab.forward()
+    shows_print(tab, :tall, inks, "No. 5 · 18 drops · once round in 6 loops of 4 seconds")
+  }
+}
+
+test "swapping a part for its own kind leaves nothing to undo" {
+  tab = open_tab("/?parts=scoop-seesaw-wheel")
+  tab.click("Mist")
+  tab.click("Part 2: Seesaw")
+  tab.click(role(:menuitemradio, "Seesaw"))
+  tab.back()
+  expect tab.address() == "/?parts=scoop-seesaw-wheel"
+}
+
+test "a link may have twelve parts, not counting those that can't be read" {
+  twelve = List.filled(12, "boot").join("-")
+  tab = open_tab("/?parts={twelve}-boot")
+  expect tab.texts(css(".tile span"))
+    == ["1 Scoop", "2 Bucket wheel", "3 Seesaw", "4 Screw", "5 Umbrella", "6 Boot"]
+  tab.visit("/?parts={twelve}-kettle")
+  expect drawn(tab, "Boot") == 12 and tab.is_visible("The machine is full")
+}
+
+test "a number that's out of range opens No. 5, and of two numbers the first counts" {
+  (link, number) = each(("/?no=0", 5), ("/?no=10000", 5), ("/?no=7&no=8", 7))
+  expect open_tab(link).texts(css(".facts"))[0].starts_with("No. {number} · ")
 }
 
 test "a damaged link keeps what can be read of it" {
