@@ -29,11 +29,17 @@ fn sheet_below(shape: PrintShape, top: F64) -> Text {
   "M-{half} {number(top)}H{half}V{number(shape.sheet_height)}H-{half}Z"
 }
 
-// The sun and the hills are measured as on Classic's sheet, which is 1200 wide and has its ground
-// at 910.
+// The sun and the hills are measured on this shape's sheet, and moved to suit the others.
+const measured_on = PrintShape.classic
+
+// A distance across that sheet, stretched to this shape's.
+fn across(shape: PrintShape, x: F64) -> F64 { x * shape.sheet_width / measured_on.sheet_width }
+
+fn shorter_side(shape: PrintShape) -> F64 { min(shape.sheet_width, shape.sheet_height) }
+
 fn sun(shape: PrintShape) -> List<Shape> {
-  center = xy(-130.0 * shape.sheet_width / 1200.0, 430.0 * shape.ground() / 910.0)
-  scale = min(shape.sheet_width, shape.sheet_height) / 1000.0
+  center = xy(across(shape, -130), 430.0 * shape.ground() / measured_on.ground())
+  scale = shorter_side(shape) / shorter_side(measured_on)
   [tint(circle(center, 330.0 * scale), :wash)] + List.filled_by(7, stripe => {
     start = center + xy(-350, F64(90 + 36 * stripe)) * scale
     path = "M{pair(start)}H{number(start.x + 700.0 * scale)}"
@@ -44,7 +50,7 @@ fn sun(shape: PrintShape) -> List<Shape> {
 fn hills(shape: PrintShape) -> Shape {
   skyline = [
     (-600, 830), (-420, 720), (-200, 835), (-20, 770), (150, 840), (400, 700), (600, 800),
-  ].map(((x, y)) => pair(xy(F64(x) * shape.sheet_width / 1200.0, F64(y - 910) + shape.ground())))
+  ].map(((x, y)) => pair(xy(across(shape, F64(x)), F64(y) - measured_on.ground() + shape.ground())))
   slopes = skyline[1..].chunks(2).list().map(curve => "Q{curve.join(" ")}").join("")
   foot = "V{number(shape.ground() + 10.0)}H{number(-shape.sheet_width / 2.0)}Z"
   tint("M{skyline[0]}{slopes}{foot}", :hills)

@@ -37,11 +37,9 @@ pub fn surprise(seed: Seed, shape: PrintShape) -> Design {
 
 pub fn Design.link(self) -> Href {
   parts = @parts.map(kind => kind.name).join("-")
-  if @shape == :classic {
+  link: Href =
     "?parts={parts}&loop={@length.text()}&crowd={@crowd.name}&inks={@palette.name}&no={@seed}"
-  } else {
-    "?parts={parts}&loop={@length.text()}&crowd={@crowd.name}&inks={@palette.name}&no={@seed}&shape={@shape.name}"
-  }
+  if @shape.written_name() is some(name) { "{link}&shape={name}" } else { link }
 }
 
 // `field` looks a name up in an address. That may have been cut short or typed by hand, so whatever
@@ -81,6 +79,6 @@ pub fn Design.title(self) -> Text {
 }
 
 pub fn Design.file_name(self, extension: Str) -> Text {
-  ending = if @shape == :classic { "" } else { "-{@shape.name}" }
+  ending = if @shape.written_name() is some(name) { "-{name}" } else { "" }
   "{@title().lower_ascii().replace(" ", "-")}{ending}.{extension}"
 }

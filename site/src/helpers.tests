@@ -13,6 +13,10 @@ pub const small = "/?parts=scoop-seesaw-wheel&loop=4&crowd=shower&inks=fairgroun
 pub fn each_length() -> LoopLength { LoopLength { beats: each(4..=16) } }
 pub fn each_shape() -> PrintShape { PrintShape.all[each(0..PrintShape.all.size)] }
 
+// The fitting rules apply to every shape but Classic, including any that's added.
+pub const fitted_shapes: List<PrintShape> = PrintShape.all.filter(shape => shape != :classic)
+pub fn each_fitted_shape() -> PrintShape { fitted_shapes[each(0..fitted_shapes.size)] }
+
 pub fn read_link(link: Str) -> Design {
   fields = link.replace("?", "")
   design.from_link(name => {
@@ -26,7 +30,9 @@ pub fn machine_of(chosen: Design) -> Machine {
   Machine(lay_out(chosen.parts, chosen.seed, chosen.shape), chosen.length, chosen.crowd)
 }
 
-pub fn still_paths(figure: Figure) -> List<Text> { figure.pieces[0].shapes.map(shape => shape.path) }
+pub fn still_paths(figure: Figure) -> List<Text> {
+  figure.pieces[0].shapes.map(shape => shape.path)
+}
 
 pub fn drawn(tab: BrowserTab, name: Str) -> Int { tab.count(css(".picture [data-name='{name}']")) }
 pub fn drop_count(tab: BrowserTab) -> Int { tab.count(css(".picture .drop")) }

@@ -59,10 +59,9 @@ fn plot_for(shape: PrintShape, parts: Size, attempt: Int, side: F64) -> Plot {
   Plot { width: F64(width) * (1.0 + 0.17 * F64(attempt)), side, slope, spread }
 }
 
-// A machine should span two thirds of its print each way, and its room is a little larger than it
-// is. Classic's links are older than this rule, so any circuit suits that shape.
+// A machine should span two thirds of its print each way. Its room is a little larger than it is.
 fn suits(circuit: Branch, shape: PrintShape) -> Bool {
-  if shape == :classic { return true }
+  if not shape.has_fitting_rules() { return true }
   room = room_of(circuit)
   (used, frame) = (bounds(room), frame_round(room, shape))
   above_ground = frame.height * shape.ground() / shape.sheet_height

@@ -1,6 +1,6 @@
 import ./design { Handful }
 import ./geometry { Vector, any_touch }
-import ./helpers { each_shape, ratio_of }
+import ./helpers { each_fitted_shape, each_shape, ratio_of }
 import ./motion { drop_radius }
 
 // Everywhere that a drop can be on a route, whether its chute is straight, dipped or looped.
@@ -72,8 +72,8 @@ test "a print has its shape's ratio" {
 }
 
 // This measures only where drops go and parts stand, which is less than is drawn.
-test "the opening parts span two thirds of each new shape, across and above the caption" {
-  shape = each(PrintShape.square, :tall, :wide)
+test "except in Classic, the opening parts span two thirds of the print, across and above the caption" {
+  shape = each_fitted_shape()
   layout = lay_out([:scoop, :wheel, :seesaw, :screw, :umbrella, :boot], each(1..=20), shape)
   points = layout.stations.flat_map(station => [station.inlet, station.outlet(), station.base()])
     + layout.routes.map(route => route.chute().head)

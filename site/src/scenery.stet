@@ -36,16 +36,15 @@ pub fn scatter(layout: Layout, crowd: Crowd, seed: Int) -> List<Figure> {
 }
 
 // Trimmings grow with the print, but stop before a cloud can be as wide as a seesaw's plank.
-// Classic's links are older than that rule.
 fn usual_scale(layout: Layout) -> F64 {
   scale = (layout.frame.shorter_side() / 1400.0).sqrt()
-  if layout.shape == :classic { scale } else { min(scale, 1.0) }
+  if layout.shape.has_fitting_rules() { min(scale, 1.0) } else { scale }
 }
 
-// A narrow print's towers stand close to its sides. Classic's links are older than this rule too.
+// A narrow print's towers stand close to its sides.
 fn sticks_out(layout: Layout, gap: Disc) -> Bool {
   off_center = (gap.center.x - layout.frame.point(0.5, 0).x).abs()
-  layout.shape != :classic and off_center + gap.radius > layout.frame.width / 2.0
+  layout.shape.has_fitting_rules() and off_center + gap.radius > layout.frame.width / 2.0
 }
 
 fn find_gap(

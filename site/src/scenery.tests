@@ -1,6 +1,6 @@
 import ./design { Handful }
+import ./helpers { each_fitted_shape, fitted_shapes }
 import ./layout { lay_out }
-import ./print_shape { PrintShape }
 import ./station { Kind }
 
 // Measured from its path, a cloud reaches 69.5 to the left and 70.2 to the right, and has an
@@ -22,17 +22,15 @@ fn suits_its_print(layout: Layout, seed: Int) {
   }
 }
 
-test "in the new shapes, the scenery stays on the print, and no cloud is wider than a plank" (
+test "except in Classic, the scenery stays on the print, and no cloud is wider than a plank" (
   kinds: Handful,
   seed: u16,
 ) {
-  for shape in [PrintShape.square, :tall, :wide] {
-    suits_its_print(lay_out(kinds, seed, shape), seed)
-  }
+  for shape in fitted_shapes { suits_its_print(lay_out(kinds, seed, shape), seed) }
 }
 
 test "that holds on the largest prints and the smallest" {
   kinds = each(List.filled(12, Kind.seesaw), List.filled(3, Kind.screw))
   seed = each(1..=5)
-  suits_its_print(lay_out(kinds, seed, each(PrintShape.square, :tall, :wide)), seed)
+  suits_its_print(lay_out(kinds, seed, each_fitted_shape()), seed)
 }
