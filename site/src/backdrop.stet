@@ -1,15 +1,13 @@
 // What stands still behind the machine. It's printed faintly, so that it seems further away.
-import ./figure { Figure, Shape, circle, line, number, pair, still, through, tint }
+import ./figure { Figure, Placement, Shape, circle, line, number, pair, still, through, tint }
 import ./geometry { Vector, xy }
 import ./layout { Layout }
 import ./motion { Flight }
 import ./print_shape { PrintShape }
 
 // Places the shape's sheet over the print. The sheet's origin is the middle of its top edge.
-pub fn sheet(layout: Layout) -> Figure {
-  Figure {
-    name: "Landscape",
-    pieces: [],
+pub fn sheet_placement(layout: Layout) -> Placement {
+  Placement {
     anchor: layout.frame.point(0.5, 0),
     scale: layout.frame.height / layout.shape.sheet_height,
   }
@@ -21,7 +19,8 @@ pub fn landscape(layout: Layout) -> Figure {
     [tint(sheet_below(layout.shape, 0), :paper)][..] + sun(layout.shape) + [hills(layout.shape)]
 
   // The sun is on the other side from the lift.
-  Figure { ..sheet(layout), pieces: [still(shapes)], facing: layout.stations[0].facing }
+  placement = Placement { ..sheet_placement(layout), facing: layout.stations[0].facing }
+  Figure { name: "Landscape", pieces: [still(shapes)], placement }
 }
 
 fn sheet_below(shape: PrintShape, top: F64) -> Text {
@@ -56,10 +55,11 @@ fn hills(shape: PrintShape) -> Shape {
   tint("M{skyline[0]}{slopes}{foot}", :hills)
 }
 
+// The band that the machine stands on, and that the caption is written in.
 pub fn ground(layout: Layout) -> Figure {
   (top, half) = (layout.shape.ground(), number(layout.shape.sheet_width / 2.0))
   shapes = [tint(sheet_below(layout.shape, top), :ground), line("M-{half} {number(top)}H{half}")]
-  Figure { ..sheet(layout), pieces: [still(shapes)] }
+  Figure { name: "Ground", pieces: [still(shapes)], placement: sheet_placement(layout) }
 }
 
 pub fn scaffolding(layout: Layout) -> Figure {

@@ -8,7 +8,9 @@ fn path_numbers(path: Str) -> List<F64> {
   numbers(spaced)
 }
 
-fn placed(figure: Figure, x: F64, y: F64) -> Vector { figure.anchor + xy(x, y) * figure.scale }
+fn placed(figure: Figure, x: F64, y: F64) -> Vector {
+  figure.placement.anchor + xy(x, y) * figure.placement.scale
+}
 
 test "the landscape fills a print of any shape, and the machine stands on its ground" {
   layout = lay_out([:scoop, :seesaw, :wheel], 5, each_shape())

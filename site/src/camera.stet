@@ -3,7 +3,7 @@ import browser
 import ./backdrop
 import ./blends
 import ./design { Design }
-import ./figure { Figure, Pose, Shape }
+import ./figure { Figure, Placement, Pose, Shape }
 import ./machine { Machine }
 import ./scene
 
@@ -38,7 +38,7 @@ pub fn Camera.shoot(self, now: Int) -> List<u8>? {
   @pen.clear_rect(frame.left, frame.top, frame.width, frame.height)
   for figure in @figures {
     cue = scene.cue(@machine, figure, now)
-    @within(figure, () => {
+    @within(figure.placement, () => {
       for piece in figure.pieces { @paint(piece.shapes, piece.pose(cue)) }
     })
   }
@@ -47,7 +47,7 @@ pub fn Camera.shoot(self, now: Int) -> List<u8>? {
     @paint(scene.drop_shapes(drop), scene.drop_pose(@machine, drop, now))
   }
 
-  @within(backdrop.sheet(@machine.layout), () => @write_caption())
+  @within(backdrop.sheet_placement(@machine.layout), () => @write_caption())
   (width, height) = (Int(@design.shape.gif_width), Int(@design.shape.gif_height))
   painted = @pen.get_image_data(0, 0, width, height).data.list()
 
@@ -56,10 +56,10 @@ pub fn Camera.shoot(self, now: Int) -> List<u8>? {
   if blends.is_about(painted, in_the_band, @design.palette, :ground) { painted } else { none }
 }
 
-fn Camera.within(self, figure: Figure, draw: fn()) {
+fn Camera.within(self, placement: Placement, draw: fn()) {
   @pen.save()
-  @pen.translate(figure.anchor.x, figure.anchor.y)
-  @pen.scale(figure.facing * figure.scale, figure.scale)
+  @pen.translate(placement.anchor.x, placement.anchor.y)
+  @pen.scale(placement.facing * placement.scale, placement.scale)
   draw()
   @pen.restore()
 }

@@ -81,16 +81,17 @@ pub fn Piece.pose(self, cue: Cue) -> Pose {
   if @motion is some(motion) { motion(cue) } else { Pose {} }
 }
 
+// Where a drawing's origin goes in the picture, and how large it is. A `facing` of -1 mirrors it.
+pub data Placement { anchor: Vector = origin, facing: F64 = 1.0, scale: F64 = 1.0 }
+
+pub fn Placement.transform(self) -> Text {
+  "translate({pair(@anchor)}) scale({(@facing * @scale).round_to(4)} {@scale.round_to(4)})"
+}
+
 // Pieces that are put in the picture together. `phase` is the age of a drop when it gets to them.
 pub data Figure {
   name: Text,
   pieces: List<Piece>,
   phase: Int = 0,
-  anchor: Vector = origin,
-  facing: F64 = 1.0,
-  scale: F64 = 1.0,
-}
-
-pub fn Figure.transform(self) -> Text {
-  "translate({pair(@anchor)}) scale({(@facing * @scale).round_to(4)} {@scale.round_to(4)})"
+  placement: Placement = Placement {},
 }

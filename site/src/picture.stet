@@ -37,7 +37,7 @@ pub view Picture(design: Design, machine: Machine, figures: [Figure]) {
     </g>
     <PartNumbers machine={machine} palette={design.palette}/>
     <g
-      transform={backdrop.sheet(machine.layout).transform()}
+      transform={backdrop.sheet_placement(machine.layout).transform()}
       fill={design.palette.color(:caption)}
       font-family={scene.typeface}
       text-anchor="middle"
@@ -57,7 +57,7 @@ view Moving(machine: Machine, figure: Figure, palette: Palette) {
   // A new machine sprouts in the order that a drop goes round it.
   live turn = 800 * figure.phase / machine.drizzle.timetable.circuit_time()
 
-  <g class="figure" data-name={figure.name} transform={figure.transform()}>
+  <g class="figure" data-name={figure.name} transform={figure.placement.transform()}>
     <g class.sprout={figure.phase > 0} style.animation-delay="{@turn}ms">
       for i, piece in figure.pieces key i {
         <g transform={if piece.motion is some(motion) { motion(@cue).transform() }}>
@@ -82,7 +82,10 @@ view PartNumbers(machine: Machine, palette: Palette) {
     for i, part in machine.layout.stations[1..] key i {
       <g
         transform={
-          Pose { at: part.base(), scale: backdrop.sheet(machine.layout).scale }.transform()
+          Pose {
+            at: part.base(),
+            scale: backdrop.sheet_placement(machine.layout).scale,
+          }.transform()
         }
       >
         <circle cy="14" r="16" fill={palette.color(:line)}/>

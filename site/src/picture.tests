@@ -97,7 +97,7 @@ test "the caption fits its band, with a margin at each side" {
   shape = each_shape()
   tab = open_tab("/?parts=boot-boot-boot&loop=8&crowd=downpour&no=9920&shape={shape.name}")
   expect tab.texts(css(".name")) == ["The Improbable Raindrop Persuader"]
-  band = tab.bounding_box(css(".picture > :nth-child(3) path:first-child"))
+  band = tab.bounding_box(css("[data-name='Ground'] path:first-child"))
   for line in tab.bounding_boxes(css(".name, .facts")) {
     expect is_inside(line, band, margin: band.width / 20.0)
   }
@@ -107,6 +107,6 @@ test "so does the longest small print, which has a half second in it" {
   scoops = List.filled(12, "scoop").join("-")
   tab = open_tab("/?parts={scoops}&loop=2.5&crowd=downpour&no=9990&shape=tall")
   expect tab.texts(css(".facts")) == ["No. 9990 · 48 drops · once round in 24 loops of 2.5 seconds"]
-  band = tab.bounding_box(css(".picture > :nth-child(3) path:first-child"))
+  band = tab.bounding_box(css("[data-name='Ground'] path:first-child"))
   expect is_inside(tab.bounding_box(css(".facts")), band, margin: band.width / 20.0)
 }

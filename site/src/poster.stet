@@ -35,7 +35,7 @@ fn group(machine: Machine, figure: Figure, times: [Int], palette: Palette) -> Te
   pieces = figure.pieces.map(
     piece => animated(paths(piece.shapes, palette), cues.map(cue => piece.pose(cue)))
   )
-  "<g transform='{figure.transform()}'>{pieces.join("")}</g>\n"
+  "<g transform='{figure.placement.transform()}'>{pieces.join("")}</g>\n"
 }
 
 fn paths(shapes: [Shape], palette: Palette) -> List<Text> {
@@ -90,7 +90,7 @@ fn caption(design: Design, machine: Machine) -> Text {
   }
 
   """
-    <g transform="{backdrop.sheet(machine.layout).transform()}" text-anchor="middle"
+    <g transform="{backdrop.sheet_placement(machine.layout).transform()}" text-anchor="middle"
       fill="{design.palette.color(:caption)}" font-family="{scene.typeface}">{lines.join("")}</g>
     """
 }

@@ -44,7 +44,7 @@ fn describe(link: Str) -> List<Text> {
   }
 
   trimmings = scenery.scatter(machine.layout, design.crowd, design.seed)
-  lines + trimmings.map(figure => "{figure.name} at {figure.transform()}")
+  lines + trimmings.map(figure => "{figure.name} at {figure.placement.transform()}")
 }
 
 test "a small machine's link keeps its name, layout, timing and scenery" {

@@ -3,7 +3,7 @@ import ./backdrop
 import ./cup
 import ./design { Design }
 import ./drizzle { Crowd, Drop }
-import ./figure { Cue, Figure, Pose, Shape, line, solid, still }
+import ./figure { Cue, Figure, Placement, Pose, Shape, line, solid, still }
 import ./geometry { xy }
 import ./inks { Ink }
 import ./machine { Machine }
@@ -63,8 +63,7 @@ fn part(machine: Machine, stage: Size) -> Figure {
     name: station.label(),
     pieces: station.pieces(),
     phase: machine.stages()[stage].start,
-    anchor: station.inlet,
-    facing: station.facing,
+    placement: Placement { anchor: station.inlet, facing: station.facing },
   }
 }
 
@@ -83,8 +82,7 @@ fn waiting_cup(machine: Machine, stage: Size) -> Figure {
     name: "Waiting cup",
     pieces: cup.pieces(),
     phase: machine.stages()[stage].end - cup.drip_time,
-    anchor: fed.inlet,
-    facing: -fed.facing,
+    placement: Placement { anchor: fed.inlet, facing: -fed.facing },
   }
 }
 

@@ -91,10 +91,10 @@ test "after one loop, every piece is back, or has a twin in its place" (
 fn seen_by_pieces(machine: Machine, stage: Size, drop: Drop, elapsed: Int) -> List<Vector> {
   figure = part(machine, stage)
   now = machine.drizzle.entry(drop) + machine.stages()[stage].start + elapsed
-  offset = drop_pose(machine, drop, now).at - figure.anchor
+  offset = drop_pose(machine, drop, now).at - figure.placement.anchor
   figure.pieces.map(piece => {
     pose = piece.pose(cue(machine, figure, now))
-    (xy(offset.x * figure.facing, offset.y) - pose.at).turned(-pose.angle)
+    (xy(offset.x * figure.placement.facing, offset.y) - pose.at).turned(-pose.angle)
   })
 }
 
@@ -172,7 +172,7 @@ test "a drop that would be early gets a longer rail, or a cup that opens for it"
     if stage.remedy is not :waiting_cup(_) { continue }
     mug = waiting_cup(machine, i)
     expect machine.position(Drop { lap: 0, slot: 0 }, stage.end - 320)
-        .distance(mug.anchor - xy(0, 44))
+        .distance(mug.placement.anchor - xy(0, 44))
       < 0.01
     expect [320, 100].map(early => mug.pieces[1].pose(cue(machine, mug, stage.end - early)).angle)
       == [0.0, 100.0]
@@ -203,7 +203,7 @@ test "a cup's flap is shut whenever a drop is resting on it, even one that has q
       if stage.remedy.cup_time() > 1500 { queues += 1 }
       mug = waiting_cup(machine, i)
       for now in stage.end - stage.remedy.cup_time()..stage.end - 310 {
-        at = drop_pose(machine, Drop { lap: 0, slot: 0 }, now).at - mug.anchor
+        at = drop_pose(machine, Drop { lap: 0, slot: 0 }, now).at - mug.placement.anchor
         expect at.x.abs() < 0.001 and -84.001 < at.y < -43.999
         if at.y > -44.0001 {
           expect mug.pieces[1].pose(cue(machine, mug, now)).angle < 0.1
@@ -292,7 +292,7 @@ test "two drops that queue in a cup overlap the same way round in every loop" {
   // Their heights, from the one that's drawn first to the one that's drawn over it.
   queues = [11_000, 19_000, 27_000].map(now => {
     machine.drizzle.drops()
-      .map(drop => mug.anchor - drop_pose(machine, drop, now).at)
+      .map(drop => mug.placement.anchor - drop_pose(machine, drop, now).at)
       .filter(at => at.x == 0.0 and 40.0 < at.y < 70.0)
       .map(at => at.y.round())
   })

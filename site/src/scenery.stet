@@ -1,7 +1,7 @@
 // Scatters trimmings in the gaps that the machine has left.
 import random { Rng }
 import ./drizzle { Crowd }
-import ./figure { Figure }
+import ./figure { Figure, Placement }
 import ./geometry { Disc, Vector, xy }
 import ./layout { Layout }
 import ./plot { either_way }
@@ -26,9 +26,11 @@ pub fn scatter(layout: Layout, crowd: Crowd, seed: Int) -> List<Figure> {
       name: trimming.label,
       pieces: trimming.pieces(),
       phase: rng.below(8000),
-      anchor: gap.center,
-      facing: if trimming == :dial { 1.0 } else { either_way(edit rng) },
-      scale,
+      placement: Placement {
+        anchor: gap.center,
+        facing: if trimming == :dial { 1.0 } else { either_way(edit rng) },
+        scale,
+      },
     })
   }
 

@@ -13,10 +13,10 @@ fn suits_its_print(layout: Layout, seed: Int) {
   figures = scatter(layout, :downpour, seed)
   expect figures.any(figure => figure.name == "Cloud")
   for figure in figures {
-    if figure.name == "Cloud" { expect cloud_width * figure.scale <= plank_width }
+    if figure.name == "Cloud" { expect cloud_width * figure.placement.scale <= plank_width }
 
     trimming = Trimming.all.first_where(it => it.label == figure.name) else panic("not a trimming")
-    (at, radius) = (figure.anchor, trimming.radius * figure.scale - 0.001)
+    (at, radius) = (figure.placement.anchor, trimming.radius * figure.placement.scale - 0.001)
     expect frame.left < at.x - radius and at.x + radius < frame.left + frame.width
     expect frame.top < at.y - radius and at.y + radius < layout.ground()
   }
