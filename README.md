@@ -136,7 +136,7 @@ It's all in site/src, except for the scripts in test/, which try GIFs, Copy link
 | What's made from it | picture for the page, poster for the file, and tune for the sound |
 | The GIF | camera paints a frame, and film packs it in a worker, with blends, gif and lzw |
 | State | design, workshop, player, chimes and filming |
-| Controls | app, controls, parts_tray, toolbar and ledger |
+| Controls | app, controls, parts_tray, toolbar and timetable_view |
 | For the tests | helpers reads the page back, and svg_file and gif_file play saved files |
 
 The page uses Stet's look, icons, menus, tooltips, toasts, sortable, zoomable and data_table. It leaves extra/undo, since the browser's history does that job, and widgets/shortcuts, since it has no keys but its controls' own. A GIF's progress is a plain `<progress>`, since a toast can't hold one and goes away by itself. The saved file is written as text, because `Html` doesn't accept an animation's values. The GIF is written here too, because this copy of Stet has no library for it.

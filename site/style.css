@@ -20,7 +20,7 @@ main {
   display: grid;
   grid-template-columns: 21rem minmax(0, max(34rem, (100dvh - 7.75rem) * 1.2 + 1.25rem));
   grid-template-rows: auto 1fr auto;
-  grid-template-areas: "masthead easel" "controls easel" "ledger ledger";
+  grid-template-areas: "masthead easel" "controls easel" "timetable timetable";
   justify-content: center;
   align-items: start;
   gap: 1.25rem 2.25rem;
@@ -56,7 +56,7 @@ main {
 .picture { display: block; width: 100%; height: auto; aspect-ratio: var(--ratio) }
 
 .numbers { font: 700 19px var(--font-sans); text-anchor: middle; opacity: 0; transition: opacity 0.2s }
-main:has(.tiles:hover, .tiles :focus-visible, .tile[aria-expanded=true], .ledger:hover) .numbers { opacity: 1 }
+main:has(.tiles:hover, .tiles :focus-visible, .tile[aria-expanded=true], .timetable:hover) .numbers { opacity: 1 }
 
 @media (prefers-reduced-motion: no-preference) {
   .growing .sprout {
@@ -147,12 +147,12 @@ button:enabled:hover > .thumbnail, [aria-expanded=true] > .thumbnail { border-co
 .shelf button { padding: 0 }
 .shelf button:disabled { opacity: 0.4 }
 
-.ledger { grid-area: ledger; margin-top: 0.75rem; padding: 1.25rem; background: var(--background); border-radius: 0.75rem }
-.ledger h2 { font-size: 1.25rem }
-.ledger > header p { font-size: 0.875rem }
-.ledger th, .ledger td:not(.numeric) { white-space: normal }
-.ledger th { padding-block: 0.25rem }
-.ledger th:first-child { min-width: 6.5rem }
+.timetable { grid-area: timetable; margin-top: 0.75rem; padding: 1.25rem; background: var(--background); border-radius: 0.75rem }
+.timetable h2 { font-size: 1.25rem }
+.timetable > header p { font-size: 0.875rem }
+.timetable th, .timetable td:not(.numeric) { white-space: normal }
+.timetable th { padding-block: 0.25rem }
+.timetable th:first-child { min-width: 6.5rem }
 
 @media (width < 56rem) {
   main {
@@ -169,7 +169,7 @@ button:enabled:hover > .thumbnail, [aria-expanded=true] > .thumbnail { border-co
   .print { --mat-width: 0.25rem; --tallest: max(32rem, 100dvh - 7.75rem) }
   .toolbar { justify-content: center }
   .controls .segmented button { padding-inline: 0.25rem }
-  .ledger { padding: 0.75rem }
+  .timetable { padding: 0.75rem }
 }
 
 /* On an upright phone, the print stays in view while the controls scroll under it. A square or

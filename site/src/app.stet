@@ -3,8 +3,8 @@ import widgets/toasts
 import widgets/tooltips
 import ./chimes { BrowserSpeaker, Speaker }
 import ./controls { Controls }
-import ./ledger { Ledger }
 import ./picture { Picture }
+import ./timetable_view { TimetableView }
 import ./toolbar { Toolbar }
 import ./workshop
 
@@ -30,7 +30,7 @@ view Page() {
       <Toolbar/>
     </div>
     <Controls/>
-    <Ledger/>
+    <TimetableView/>
     <toasts.ToastList/>
     <tooltips.Tooltips/>
   </main>

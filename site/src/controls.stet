@@ -24,7 +24,7 @@ pub view Controls() {
     <Length/>
     <Crowding/>
     <Inks/>
-    <Shapes/>
+    <ShapePicker/>
   </div>
 }
 
@@ -99,7 +99,7 @@ view Swatch(palette: Palette) {
   </svg>
 }
 
-view Shapes() {
+view ShapePicker() {
   <section>
     <header>
       <h2>"Shape"</h2>

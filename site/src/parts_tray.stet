@@ -5,7 +5,7 @@ import widgets/menus
 import ./layout { fewest_parts, most_parts }
 import ./picture { Thumbnail }
 import ./station { Kind }
-import ./timetable { seconds }
+import ./time_text { rounded_seconds }
 import ./workshop
 
 data Tile { id: Text, position: Size, kind: Kind }
@@ -42,7 +42,7 @@ view Shelf() {
         <button
           class="plain"
           aria-label="Add {kind.label}"
-          data-tip="{kind.label}: holds a drop for {seconds(kind.delay)}"
+          data-tip="{kind.label}: holds a drop for {rounded_seconds(kind.delay)}"
           disabled={@is_full}
           on.click={workshop.add(kind)}
         >

@@ -61,7 +61,7 @@ view Moving(machine: Machine, figure: Figure, palette: Palette) {
     <g class.sprout={figure.phase > 0} style.animation-delay="{@turn}ms">
       for i, piece in figure.pieces key i {
         <g transform={if piece.motion is some(motion) { motion(@cue).transform() }}>
-          <Shapes shapes={piece.shapes} palette={palette}/>
+          <Paths shapes={piece.shapes} palette={palette}/>
         </g>
       }
     </g>
@@ -72,7 +72,7 @@ view Droplet(machine: Machine, drop: Drop, palette: Palette) {
   live shapes = scene.drop_shapes(drop)
 
   <g class="drop" transform={scene.drop_pose(machine, drop, player.now).transform()}>
-    <Shapes shapes={@shapes} palette={palette}/>
+    <Paths shapes={@shapes} palette={palette}/>
   </g>
 }
 
@@ -109,13 +109,13 @@ pub view Thumbnail(kind: Kind, palette: Palette) {
   >
     for i, piece in @part.pieces() key i {
       <g transform={piece.pose(at_rest).transform()}>
-        <Shapes shapes={piece.shapes} palette={palette}/>
+        <Paths shapes={piece.shapes} palette={palette}/>
       </g>
     }
   </svg>
 }
 
-view Shapes(shapes: [Shape], palette: Palette) {
+view Paths(shapes: [Shape], palette: Palette) {
   for i, shape in shapes key i {
     <path
       d={shape.path}

@@ -10,8 +10,6 @@ pub const shortest_wait = 800
 
 const most_spare_beats = 4
 
-pub fn seconds(time: Int) -> Text { "{(F64(time) / 1000.0).to_fixed(2)} s" }
-
 // A part holds a drop for `delay`. The direct way to the next part then takes `travel`.
 pub data Trip { delay: Size, travel: Size } where travel > 0
 

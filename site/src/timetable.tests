@@ -1,5 +1,5 @@
 // These need 8, 4, 5 and 7 beats, which is 12 seconds in all.
-pub const sample_trips = [
+const sample_trips = [
   Trip { delay: 3000, travel: 1000 },
   Trip { delay: 600, travel: 1250 },
   Trip { delay: 700, travel: 1301 },

@@ -7,7 +7,7 @@ import ./chimes
 import ./filming
 import ./player
 import ./poster
-import ./timetable { seconds }
+import ./time_text { rounded_seconds }
 import ./workshop
 
 var has_full_screen = document.supports("fullscreenEnabled") and document.fullscreen_enabled
@@ -97,13 +97,13 @@ view Scrubber() {
     <input
       type="range"
       aria-label="Moment in the loop"
-      aria-valuetext={seconds(@moment)}
+      aria-valuetext={rounded_seconds(@moment)}
       min="0"
       max={@loop_time - 10}
       step="10"
       value={@moment}
       on.input={player.stop_at(value)}
     />
-    <span id="moment" aria-hidden="true">{seconds(@moment)}</span>
+    <span id="moment" aria-hidden="true">{rounded_seconds(@moment)}</span>
   </div>
 }

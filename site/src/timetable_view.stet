@@ -2,6 +2,7 @@
 import fields
 import extra/data_table
 import ./machine { Machine }
+import ./time_text { exact_seconds }
 import ./timetable { Remedy }
 import ./workshop
 
@@ -13,10 +14,10 @@ fn rows(machine: Machine) -> List<Row> {
     (stage, next) = (machine.stages()[i], (i + 1) % machine.stages().size)
     Row {
       part: part_name(machine, i),
-      takes: exact(stage.start),
-      holds: exact(stage.trip.delay),
-      travels: exact(stage.trip.travel),
-      early: exact(stage.remedy.time()),
+      takes: exact_seconds(stage.start),
+      holds: exact_seconds(stage.trip.delay),
+      travels: exact_seconds(stage.trip.travel),
+      early: exact_seconds(stage.remedy.time()),
       remedy: describe(stage.remedy, if next == 0 { "the lift" } else { part_name(machine, next) }),
     }
   })
@@ -26,9 +27,6 @@ fn part_name(machine: Machine, station: Size) -> Text {
   label = machine.layout.stations[station].label()
   if station == 0 { label } else { "{station}. {label}" }
 }
-
-// Nothing is rounded, so each row adds up.
-fn exact(time: Int) -> Text { "{time / 1000}.{(time % 1000).zero_pad(3)} s" }
 
 // A cup is at the end of a row's trip, so it hangs over the next row's part.
 fn describe(remedy: Remedy, next_part: Str) -> Text {
@@ -43,7 +41,7 @@ fn time_column(field: Str, label: Str) -> data_table.Column {
   data_table.column(field, label, sortable: false, numeric: true)
 }
 
-pub view Ledger() {
+pub view TimetableView() {
   live columns = [
     data_table.column("part", "Part", sortable: false),
     time_column("takes", "Takes the drop at"),
@@ -57,11 +55,11 @@ pub view Ledger() {
   live table = data_table.table(rows(workshop.built), row => row.part, @columns)
   live timing = workshop.built.drizzle.timetable
 
-  <section class="ledger">
+  <section class="timetable">
     <header>
       <h2>"Why it never misses"</h2>
       <p id="total">
-        "One drop’s journey takes {exact(@timing.circuit_time())}, which is exactly {@timing.loops.with_noun("loop", "loops")}."
+        "One drop’s journey takes {exact_seconds(@timing.circuit_time())}, which is exactly {@timing.loops.with_noun("loop", "loops")}."
       </p>
     </header>
     <data_table.Table table={@table} label="One drop’s journey"/>
