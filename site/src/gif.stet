@@ -1,20 +1,21 @@
 // Writes a GIF that repeats for ever. Each frame holds only the pixels that differ from the frame
 // before, which keeps the file small.
-import ./lzw { Symbol }
+import ./lzw { Symbol, pixel_bits, symbol_count }
 
 // In milliseconds. A GIF counts in hundredths of a second.
 pub type FrameTime = u16 where it % 10 == 0
 
 pub data Color { red: u8, green: u8, blue: u8 }
 
-// The busiest loop that's been found takes 8.97 MB. Twice as many colors would add about a fifth.
-pub const most_colors = 63
-
-// A pixel is a position in the file's table of colors. The table's last position means that the
-// pixel stays as it was.
-const unchanged: Symbol = 63
+// A pixel is a position in the file's table of colors, which has one for each symbol. The last
+// means that the pixel stays as it was, so it can't be a color.
+const unchanged: Symbol = symbol_count - 1
+pub const most_colors = symbol_count - 1
 pub type Pixel = u8 where it < most_colors
 pub type Colors = List<Color> where 1 <= it.size <= most_colors
+
+// The high bits say that one table of 24-bit colors serves every frame, and the low ones its size.
+const table_flags: u8 = 0xf0 | (pixel_bits - 1)
 
 // `shown` is what a viewer shows after the frames so far.
 pub type Gif { width: u16, height: u16, frame_time: FrameTime, shown: List<u8>, bytes: List<u8> }
@@ -24,10 +25,10 @@ pub fn Gif.new(width: u16, height: u16, frame_time: FrameTime, colors: Colors) -
   bytes.put_le16(width)
   bytes.put_le16(height)
 
-  // One table of 64 colors serves every frame. The first is the background, and pixels are square.
-  bytes.extend([0xf5, 0, 0])
+  // The table's first color is the background, and pixels are square.
+  bytes.extend([table_flags, 0, 0])
   for color in colors { bytes.extend([color.red, color.green, color.blue]) }
-  bytes.grow_by(3 * (64 - colors.size), 0)
+  bytes.grow_by(3 * (symbol_count - colors.size), 0)
 
   // A count of 0 repeats means for ever.
   bytes.extend([0x21, 0xff, 11])
@@ -49,7 +50,7 @@ pub fn Gif.add_frame(edit self, take pixels: List<Pixel>) {
   @bytes.extend([0x2c, 0, 0, 0, 0])
   @bytes.put_le16(@width)
   @bytes.put_le16(@height)
-  @bytes.extend([0, lzw.pixel_bits])
+  @bytes.extend([0, pixel_bits])
   for block in lzw.compress(changes(@shown, pixels)).chunks(255) {
     @bytes.push(u8(block.size))
     @bytes.extend(block)

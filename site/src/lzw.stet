@@ -1,21 +1,27 @@
-// GIF's kind of LZW compression, for pixels of six bits each.
+// GIF's kind of LZW compression.
 import cursor/low_bits
 
+// The size of a GIF's table of colors, and so every limit on them, follows from this. The busiest
+// loop that's been found takes 8.97 MB of the 10 allowed, and one more bit would add about a fifth.
 pub const pixel_bits = 6
-pub type Symbol = u8 where it < 64
+pub const symbol_count = 1 << pixel_bits
+pub type Symbol = u8 where it < symbol_count
 
-// Codes up to 63 stand for one pixel. After these two, each stands for a run that's been seen.
-const clear_code = 64
-const end_code = 65
-const first_run_code = 66
-const code_count = 4096
+// The first codes stand for one pixel each. After these two, each is for a run that's been seen.
+const clear_code = symbol_count
+const end_code = clear_code + 1
+const first_run_code = end_code + 1
+
+// GIF allows no longer code, whatever the size of a pixel.
+const most_code_bits = 12
+const code_count = 1 << most_code_bits
 
 pub fn compress(pixels: [Symbol]) -> List<u8> {
   require not pixels.is_empty()
 
   // At `pixel * code_count + run` is the code for that run followed by that pixel, or 0 if it has
   // none.
-  var longer_runs = List.filled(64 * code_count, u16(0))
+  var longer_runs = List.filled(symbol_count * code_count, u16(0))
   var next_code = first_run_code
   var out = low_bits.Writer()
   out.put(clear_code, code_bits(next_code))
@@ -47,11 +53,4 @@ pub fn compress(pixels: [Symbol]) -> List<u8> {
 }
 
 // A code is written with just enough bits for all those that have been given out.
-table code_bits(next_code: Int) -> Int {
-  0..=128     => 7
-  129..=256   => 8
-  257..=512   => 9
-  513..=1024  => 10
-  1025..=2048 => 11
-  else        => 12
-}
+fn code_bits(next_code: Int) -> Int { min(u32(next_code - 1).bit_width(), most_code_bits) }

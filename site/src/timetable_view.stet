@@ -51,7 +51,8 @@ pub view TimetableView() {
     data_table.column("remedy", "So it gets", sortable: false),
   ]
 
-  // The rows all fit on one page. An unpaged table's columns would take no account of their words.
+  // Don't pass `is_paged: false`, even though the rows never need a second page. That's meant for
+  // long lists, so it makes the columns equally wide and cuts off the words that don't fit.
   live table = data_table.table(rows(workshop.built), row => row.part, @columns)
   live timing = workshop.built.drizzle.timetable
 
