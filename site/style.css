@@ -15,10 +15,83 @@
 html, body { background: var(--wall) }
 svg { stroke-linecap: round; stroke-linejoin: round }
 
-/* The print is as large as the window's height allows, with the controls beside it. */
+/* THE PRINT'S SIZE is worked out here. `.print` is the picture and the mat round it, and `--ratio` is
+   its shape's width over its height, which app.stet sets.
+
+   The print is as wide as the least of three: its easel, --wanted-width and --widest-that-fits. An
+   upright phone and full screen each have a rule of their own, further down. */
+:root {
+  --mat-width: 0.625rem;
+
+  /* What's added to a picture's width for its mat. It's both sides of the mat above, and stays the
+     same where the mat is thinner, so there the picture gets the 0.75rem that's over. */
+  --mat-allowance: 1.25rem;
+
+  /* The tallest picture whose buttons show without scrolling. This leaves 3rem for the page's
+     padding, 1.25 for the mat, 2.75 for the toolbar and its gap, and 0.75 to spare. */
+  --height-with-toolbar: calc(100dvh - 7.75rem);
+
+  /* The easel is made for a Classic print of that height, whatever the shape, so that choosing one
+     doesn't move the controls. A narrow window squeezes it, but a low one stops at 34rem. */
+  --classic-ratio: 1.2;
+  --easel-width: max(34rem, var(--height-with-toolbar) * var(--classic-ratio) + var(--mat-allowance));
+
+  /* In a low window, it's better to scroll to the toolbar than to have a tiny picture. A Classic
+     one of this height just fills that least easel: it's (34rem - 1.25rem) / 1.2, rounded up. */
+  --least-height: 27.3rem;
+}
+
+.print {
+  --wanted-height: max(var(--least-height), var(--height-with-toolbar));
+  --wanted-width: calc(var(--wanted-height) * var(--ratio) + var(--mat-allowance));
+
+  /* However low the window is, the picture and its mat fit in it. */
+  --widest-that-fits: calc((100dvh - 2 * var(--mat-width)) * var(--ratio) + 2 * var(--mat-width));
+
+  width: min(100%, var(--wanted-width), var(--widest-that-fits));
+  margin-inline: auto;
+  padding: var(--mat-width);
+}
+
+/* A narrow window has one column, which serves as the easel. The least height is again enough for a
+   Classic picture to fill it. */
+@media (width < 56rem) {
+  :root { --narrow-page-width: 40rem; --least-height: 32rem; --mat-width: 0.25rem }
+}
+
+/* On an upright phone, the print stays in view while the controls scroll under it, and its mat goes
+   from side to side. The picture is as wide as it can be without being taller than --pinned-height. */
+@media (width < 56rem) and (aspect-ratio < 2 / 3) {
+  :root {
+    /* A Classic print of the window's width is 100vw / 1.2 tall, which is a little under this. */
+    --classic-height: 85vw;
+
+    /* A Square or Tall one may be taller, so long as it leaves the controls half of the screen. */
+    --pinned-height: max(var(--classic-height), 50dvh);
+  }
+
+  .print {
+    position: sticky;
+    top: 0;
+    z-index: 5;
+    display: grid;
+    grid-template-columns: min(100%, var(--pinned-height) * var(--ratio));
+    justify-content: center;
+    width: 100%;
+  }
+
+  /* A control that gets the focus is scrolled clear of the print. */
+  html { scroll-padding-top: var(--classic-height) }
+  html:has([data-shape=square], [data-shape=tall]) { scroll-padding-top: calc(var(--pinned-height) + 1rem) }
+}
+
+/* In full screen the picture is as large as fits, with no mat. */
+.print:fullscreen { display: grid; grid-template-columns: min(100vw, 100vh * var(--ratio)); place-content: center; padding: 0 }
+
+/* THE PAGE has the controls beside the easel, until the block at the end of this file stacks them. */
 main {
   display: grid;
-  grid-template-columns: 21rem minmax(0, max(34rem, (100dvh - 7.75rem) * 1.2 + 1.25rem));
+  grid-template-columns: 21rem minmax(0, var(--easel-width));
   grid-template-rows: auto 1fr auto;
   grid-template-areas: "masthead easel" "controls easel" "timetable timetable";
   justify-content: center;
@@ -34,20 +107,8 @@ main {
 
 .easel { grid-area: easel; display: grid; gap: 0.75rem }
 
-/* Every shape has the same easel, so that choosing one doesn't move the controls. However low the
-   window is, the print fits in it, with its mat. */
-.print {
-  --mat-width: 0.625rem;
-  --tallest: max(27.3rem, 100dvh - 7.75rem);
-  --widest-that-fits: calc((100dvh - 2 * var(--mat-width)) * var(--ratio) + 2 * var(--mat-width));
-  width: min(100%, var(--tallest) * var(--ratio) + 1.25rem, var(--widest-that-fits));
-  margin-inline: auto;
-  padding: var(--mat-width);
-  background: var(--mat);
-  box-shadow: 0 1px 2px #0003, 0 12px 28px -10px #0005;
-}
-
-.print:fullscreen { display: grid; grid-template-columns: min(100vw, 100vh * var(--ratio)); place-content: center; padding: 0; background: #111218 }
+.print { background: var(--mat); box-shadow: 0 1px 2px #0003, 0 12px 28px -10px #0005 }
+.print:fullscreen { background: #111218 }
 
 /* The zoom buttons keep out of the picture until they're wanted. */
 .print button { transition: opacity 0.2s }
@@ -160,31 +221,13 @@ button:enabled:hover > .thumbnail, [aria-expanded=true] > .thumbnail { border-co
     flex-direction: column;
     align-items: stretch;
     gap: 1rem;
-    max-width: 40rem;
+    max-width: var(--narrow-page-width);
     margin-inline: auto;
     padding: 1rem 0.75rem;
   }
 
   .easel { display: contents }
-  .print { --mat-width: 0.25rem; --tallest: max(32rem, 100dvh - 7.75rem) }
   .toolbar { justify-content: center }
   .controls .segmented button { padding-inline: 0.25rem }
   .timetable { padding: 0.75rem }
-}
-
-/* On an upright phone, the print stays in view while the controls scroll under it. A square or
-   tall one leaves them about half of the screen. */
-@media (width < 56rem) and (aspect-ratio < 2 / 3) {
-  html { scroll-padding-top: 85vw }
-  html:has([data-shape=square], [data-shape=tall]) { scroll-padding-top: calc(max(85vw, 50dvh) + 1rem) }
-
-  .print {
-    position: sticky;
-    top: 0;
-    z-index: 5;
-    display: grid;
-    grid-template-columns: min(100%, max(85vw, 50dvh) * var(--ratio));
-    justify-content: center;
-    width: 100%;
-  }
 }
