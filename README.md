@@ -46,7 +46,7 @@ The design is kept in the address, so a link shares it.
 
 Each field is checked as it's read, and one that's missing or can't be used gets its usual value. That includes a length such as `2.50`, `2,5` or `3.0`. Unknown parts are left out before the rest are counted, and if a field is repeated, the first counts.
 
-**A link goes on drawing the same machine,** with the same name, layout, timing and scenery, and goes on saving the same files. recorded.tests has answers for nearly 600 links, for what Surprise me picks, and for the usual machine's saved print at each whole length. They must never be recorded again to suit a change. A new way of growing machines needs a new field in the link.
+**A link goes on drawing the same machine,** with the same name, layout, timing and scenery. One with a whole length also goes on saving the same files. recorded.tests has answers for nearly 600 links, for what Surprise me picks, and for the usual machine's saved print at each whole length. They must never be recorded again to suit a change. A new way of growing machines needs a new field in the link.
 
 **Back undoes a change,** and choosing what's already chosen isn't one. A drag or a run of presses on Loop length is undone as a whole, and the run lasts until the pointer is pressed or something else is chosen. After a flurry of changes, such as several seconds of dragging, the address bar may take half a second to catch up, and Back may undo the changes made in that time together.
 
